@@ -1,14 +1,37 @@
 // Listens to the recording once, from start to end, and collects what it finds.
+import ./meter
 import ./pcm { Frame, Rate }
+import ./spans { Bursts, Span }
+import ./symptoms { Symptom }
+
+// A symptom carries on across a pause this long, such as a breath between sentences.
+const pause_seconds = 2
+const canceling_seconds = 2
+const lost_channel_seconds = 10
 
 pub data Findings {
   length: Size,       // in frames
   stray_bytes: Size,  // of an incomplete last frame
+  symptoms: List<Symptom>,
 }
 
-pub type Scanner { cutter: pcm.Cutter, position: Size = 0 }
+pub type Scanner {
+  cutter: pcm.Cutter,
+  position: Size = 0,
+  canceling: Bursts,
+  lost_left: Bursts,
+  lost_right: Bursts,
+}
 
-pub fn Scanner.new(rate: Rate) -> Scanner { Scanner { cutter: pcm.Cutter(pcm.window_size(rate)) } }
+pub fn Scanner.new(rate: Rate) -> Scanner {
+  pause = pause_seconds * rate
+  Scanner {
+    cutter: pcm.Cutter(pcm.window_size(rate)),
+    canceling: Bursts(pause, canceling_seconds * rate),
+    lost_left: Bursts(pause, lost_channel_seconds * rate),
+    lost_right: Bursts(pause, lost_channel_seconds * rate),
+  }
+}
 
 // Takes the next bytes of the recording, which may end anywhere.
 pub fn Scanner.add(edit self, chunk: [u8]) {
@@ -16,11 +39,25 @@ pub fn Scanner.add(edit self, chunk: [u8]) {
   for window in windows.chunks(@cutter.window_bytes) { @listen(pcm.decode(window)) }
 }
 
-fn Scanner.listen(edit self, window: [Frame]) { @position += window.size }
+fn Scanner.listen(edit self, window: [Frame]) {
+  span = Span { start: @position, end: @position + window.size }
+  reading = meter.measure(window)
+  if reading.is_canceling() { @canceling.mark(span) }
+  if reading.lacks_left() { @lost_left.mark(span) }
+  if reading.lacks_right() { @lost_right.mark(span) }
+  @position = span.end
+}
 
 pub fn Scanner.finish(take self) -> Findings {
   last_window = pcm.decode(@cutter.pending)
   if not last_window.is_empty() { @listen(last_window) }
 
-  Findings { length: @position, stray_bytes: @cutter.pending.size % pcm.frame_bytes }
+  found = symptoms.of_kind(:lost_left, @lost_left.finish())
+    + symptoms.of_kind(:lost_right, @lost_right.finish())
+    + symptoms.of_kind(:canceling, @canceling.finish())
+  Findings {
+    length: @position,
+    stray_bytes: @cutter.pending.size % pcm.frame_bytes,
+    symptoms: found,
+  }
 }

@@ -1,0 +1,23 @@
+fn plain_variance(samples: [F64]) -> F64 {
+  mean = samples.sum() / F64(samples.size)
+  samples.sum(sample => (sample - mean) * (sample - mean)) / F64(samples.size)
+}
+
+test "a reading matches the textbook formula" (first: Frame, rest: List<Frame>) {
+  window = [first] + rest
+  reading = measure(window)
+  mixed = window.map(frame => (F64(frame.left) + F64(frame.right)) / 2.0)
+  expect (reading.left - plain_variance(window.map(frame => F64(frame.left)))).abs() < 0.001
+  expect (reading.right - plain_variance(window.map(frame => F64(frame.right)))).abs() < 0.001
+  expect (reading.mono - plain_variance(mixed)).abs() < 0.001
+}
+
+test "the largest window at full scale doesn't overflow, and an offset is silent" {
+  window = List.filled(pcm.max_window_frames, Frame { left: -32768, right: -32768 })
+  expect measure(window) == Reading { left: 0.0, right: 0.0, mono: 0.0 }
+}
+
+test "channels cancel when a single speaker loses 6 dB" {
+  expect Reading { left: 4e6, right: 4e6, mono: 1e6 }.is_canceling()
+  expect not Reading { left: 4e6, right: 4e6, mono: 1.01e6 }.is_canceling()
+}

@@ -1,0 +1,48 @@
+import ./sounds { hiss, inverted, music, silence }
+import ./symptoms { Kind }
+
+fn scan(sound: [Frame]) -> Findings {
+  var scanner = Scanner(sounds.rate)
+  scanner.add(sounds.encode(sound))
+  scanner.finish()
+}
+
+// The symptoms of a sound that has two seconds of music on each side.
+fn symptoms_amid_music(sound: [Frame]) -> List<Symptom> {
+  scan(music(2000, seed: 8) + sound + music(2000, seed: 9)).symptoms
+}
+
+fn symptom(kind: Kind, start: Int, end: Int) -> Symptom {
+  Symptom { kind, span: Span { start, end } }
+}
+
+test "wide stereo and plain mono are both healthy" {
+  expect symptoms_amid_music(music(12_000)) == []
+  expect symptoms_amid_music(music(12_000).map(frame => Frame { ..frame, right: frame.left })) == []
+}
+
+test "channels that cancel for two seconds are a symptom" {
+  expect symptoms_amid_music(inverted(music(2000))) == [symptom(:canceling, 2000, 4000)]
+  expect symptoms_amid_music(inverted(music(1900))) == []
+}
+
+test "canceling speech is one symptom, despite its pauses" {
+  speech = inverted(music(1000)) + silence(1500) + inverted(music(1000, seed: 3))
+  expect symptoms_amid_music(speech) == [symptom(:canceling, 2000, 5500)]
+}
+
+test "opposite hiss that nobody can hear isn't canceling" {
+  expect symptoms_amid_music(inverted(hiss(4000, -60.0))) == []
+}
+
+test "a channel that's missing for ten seconds is lost" {
+  expect symptoms_amid_music(music(10_000).map(frame => Frame { ..frame, left: 0 }))
+    == [symptom(:lost_left, 2000, 12_000)]
+  expect symptoms_amid_music(music(10_000).map(frame => Frame { ..frame, right: 500 }))
+    == [symptom(:lost_right, 2000, 12_000)]
+  expect symptoms_amid_music(music(9900).map(frame => Frame { ..frame, left: 0 })) == []
+}
+
+test "a symptom can run to the last sample of an incomplete window" {
+  expect scan(inverted(music(2345))).symptoms == [symptom(:canceling, 0, 2345)]
+}

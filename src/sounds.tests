@@ -1,0 +1,46 @@
+// Made-up sound for the tests, at a low rate so that minutes of it are cheap.
+import random
+import ./pcm { Frame }
+
+pub const rate = 1000
+
+// Unrelated noise in each channel. `level` gives its dBFS at each position.
+pub fn shaped_noise(length: Size, seed: u64, level: fn(Int) -> F64) -> List<Frame> {
+  var rng = random.new(seed)
+  List.filled_by(length, at => {
+    peak = 32768.0 * F64(3).sqrt() * F64(10).pow(level(at) / 20.0)
+    Frame {
+      left: sample(peak * (2.0 * rng.float() - 1.0)),
+      right: sample(peak * (2.0 * rng.float() - 1.0)),
+    }
+  })
+}
+
+// Clips, as a converter does.
+fn sample(value: F64) -> i16 { i16(value.round().to_int_clamped(-32768, 32767)) }
+
+pub fn hiss(length: Size, level: F64, seed: u64 = 1) -> List<Frame> {
+  shaped_noise(length, seed, _ => level)
+}
+
+// Swells and fades by 6 dB either way, every two seconds.
+pub fn music(length: Size, level: F64 = -20.0, seed: u64 = 2) -> List<Frame> {
+  shaped_noise(length, seed, at => level + 6.0 * (3.14 * F64(at) / F64(rate)).sin())
+}
+
+pub fn silence(length: Size) -> List<Frame> { List.filled(length, Frame { left: 0, right: 0 }) }
+
+// The left channel, with its opposite on the right.
+pub fn inverted(sound: [Frame]) -> List<Frame> {
+  sound.map(frame => Frame { left: frame.left, right: ~frame.left })
+}
+
+pub fn encode(sound: [Frame]) -> List<u8> {
+  var bytes = List<u8>()
+  for frame in sound {
+    bytes.put_le16(u16.wrap(frame.left))
+    bytes.put_le16(u16.wrap(frame.right))
+  }
+
+  bytes
+}
