@@ -1,4 +1,5 @@
 // Listens to the recording once, from start to end, and collects what it finds.
+import ./clipping
 import ./meter
 import ./pcm { Frame, Rate }
 import ./spans { Bursts, Span }
@@ -21,6 +22,7 @@ pub type Scanner {
   canceling: Bursts,
   lost_left: Bursts,
   lost_right: Bursts,
+  clips: clipping.Finder,
 }
 
 pub fn Scanner.new(rate: Rate) -> Scanner {
@@ -30,6 +32,7 @@ pub fn Scanner.new(rate: Rate) -> Scanner {
     canceling: Bursts(pause, canceling_seconds * rate),
     lost_left: Bursts(pause, lost_channel_seconds * rate),
     lost_right: Bursts(pause, lost_channel_seconds * rate),
+    clips: clipping.Finder(rate, pause),
   }
 }
 
@@ -45,6 +48,7 @@ fn Scanner.listen(edit self, window: [Frame]) {
   if reading.is_canceling() { @canceling.mark(span) }
   if reading.lacks_left() { @lost_left.mark(span) }
   if reading.lacks_right() { @lost_right.mark(span) }
+  @clips.listen(@position, window)
   @position = span.end
 }
 
@@ -55,6 +59,7 @@ pub fn Scanner.finish(take self) -> Findings {
   found = symptoms.of_kind(:lost_left, @lost_left.finish())
     + symptoms.of_kind(:lost_right, @lost_right.finish())
     + symptoms.of_kind(:canceling, @canceling.finish())
+    + symptoms.of_kind(:clipping, @clips.finish())
   Findings {
     length: @position,
     stray_bytes: @cutter.pending.size % pcm.frame_bytes,

@@ -46,3 +46,23 @@ test "a channel that's missing for ten seconds is lost" {
 test "a symptom can run to the last sample of an incomplete window" {
   expect scan(inverted(music(2345))).symptoms == [symptom(:canceling, 0, 2345)]
 }
+
+fn on_left(samples: [i16]) -> List<Frame> { samples.map(left => Frame { left, right: 0 }) }
+
+test "clipping is found to the sample, even across two windows" {
+  expect symptoms_amid_music(music(98) + on_left([32767; 5])) == [symptom(:clipping, 2098, 2103)]
+  expect symptoms_amid_music(List.filled(5, Frame { left: 0, right: -32768 }))
+    == [symptom(:clipping, 2000, 2005)]
+}
+
+test "flat tops add up to a burst" {
+  top = on_left([32767; 3])
+  expect symptoms_amid_music(top) == []
+  expect symptoms_amid_music(top + music(2000) + top) == [symptom(:clipping, 2000, 4006)]
+  expect symptoms_amid_music(top + music(2001) + top) == []
+}
+
+test "peaks that only touch full scale aren't clipping" {
+  expect symptoms_amid_music(on_left([32767, 32767, -32768, -32768, 32767, 32767, -32768])) == []
+  expect symptoms_amid_music(on_left([32766; 10])) == []
+}

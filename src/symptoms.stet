@@ -5,6 +5,7 @@ pub table Kind | label: Str {
   lost_left    | "lost left channel"
   lost_right   | "lost right channel"
   canceling    | "canceling channels"
+  clipping     | "clipping"
 }
 
 pub data Symptom { kind: Kind, span: Span }
