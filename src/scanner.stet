@@ -2,6 +2,7 @@
 import ./clipping
 import ./meter
 import ./pcm { Frame, Rate }
+import ./quiet
 import ./spans { Bursts, Span }
 import ./symptoms { Symptom }
 
@@ -14,11 +15,13 @@ pub data Findings {
   length: Size,       // in frames
   stray_bytes: Size,  // of an incomplete last frame
   symptoms: List<Symptom>,
+  quiet_passages: List<Span>,
 }
 
 pub type Scanner {
   cutter: pcm.Cutter,
   position: Size = 0,
+  levels: quiet.Levels,
   canceling: Bursts,
   lost_left: Bursts,
   lost_right: Bursts,
@@ -29,6 +32,7 @@ pub fn Scanner.new(rate: Rate) -> Scanner {
   pause = pause_seconds * rate
   Scanner {
     cutter: pcm.Cutter(pcm.window_size(rate)),
+    levels: quiet.Levels(rate),
     canceling: Bursts(pause, canceling_seconds * rate),
     lost_left: Bursts(pause, lost_channel_seconds * rate),
     lost_right: Bursts(pause, lost_channel_seconds * rate),
@@ -45,6 +49,7 @@ pub fn Scanner.add(edit self, chunk: [u8]) {
 fn Scanner.listen(edit self, window: [Frame]) {
   span = Span { start: @position, end: @position + window.size }
   reading = meter.measure(window)
+  @levels.add(window.size, reading)
   if reading.is_canceling() { @canceling.mark(span) }
   if reading.lacks_left() { @lost_left.mark(span) }
   if reading.lacks_right() { @lost_right.mark(span) }
@@ -56,7 +61,9 @@ pub fn Scanner.finish(take self) -> Findings {
   last_window = pcm.decode(@cutter.pending)
   if not last_window.is_empty() { @listen(last_window) }
 
-  found = symptoms.of_kind(:lost_left, @lost_left.finish())
+  stretches = @levels.stretches()
+  found = symptoms.of_kind(:dead_air, stretches.lost)
+    + symptoms.of_kind(:lost_left, @lost_left.finish())
     + symptoms.of_kind(:lost_right, @lost_right.finish())
     + symptoms.of_kind(:canceling, @canceling.finish())
     + symptoms.of_kind(:clipping, @clips.finish())
@@ -64,5 +71,6 @@ pub fn Scanner.finish(take self) -> Findings {
     length: @position,
     stray_bytes: @cutter.pending.size % pcm.frame_bytes,
     symptoms: found,
+    quiet_passages: stretches.quiet,
   }
 }

@@ -66,3 +66,12 @@ test "peaks that only touch full scale aren't clipping" {
   expect symptoms_amid_music(on_left([32767, 32767, -32768, -32768, 32767, 32767, -32768])) == []
   expect symptoms_amid_music(on_left([32766; 10])) == []
 }
+
+test "dead air can fill the whole recording" {
+  expect scan(silence(6543)).symptoms == [symptom(:dead_air, 0, 6543)]
+}
+
+test "a quiet passage isn't a symptom" {
+  findings = scan(music(12_000, -55.0))
+  expect findings.symptoms == [] and findings.quiet_passages == [Span { start: 0, end: 12_000 }]
+}

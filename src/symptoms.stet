@@ -2,6 +2,7 @@
 import ./spans { Span }
 
 pub table Kind | label: Str {
+  dead_air     | "dead air"
   lost_left    | "lost left channel"
   lost_right   | "lost right channel"
   canceling    | "canceling channels"
