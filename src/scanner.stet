@@ -3,6 +3,7 @@ import ./clipping
 import ./meter
 import ./pcm { Frame, Rate }
 import ./quiet
+import ./repeats
 import ./spans { Bursts, Span }
 import ./symptoms { Symptom }
 
@@ -26,6 +27,9 @@ pub type Scanner {
   lost_left: Bursts,
   lost_right: Bursts,
   clips: clipping.Finder,
+  short_blocks: repeats.Finder,
+  medium_blocks: repeats.Finder,
+  long_blocks: repeats.Finder,
 }
 
 pub fn Scanner.new(rate: Rate) -> Scanner {
@@ -37,6 +41,10 @@ pub fn Scanner.new(rate: Rate) -> Scanner {
     lost_left: Bursts(pause, lost_channel_seconds * rate),
     lost_right: Bursts(pause, lost_channel_seconds * rate),
     clips: clipping.Finder(rate, pause),
+    // A longer block has to go on for longer: one, three and six seconds.
+    short_blocks: repeats.Finder(0, rate / 3),
+    medium_blocks: repeats.Finder(rate / 3, rate),
+    long_blocks: repeats.Finder(rate, 2 * rate),
   }
 }
 
@@ -54,6 +62,9 @@ fn Scanner.listen(edit self, window: [Frame]) {
   if reading.lacks_left() { @lost_left.mark(span) }
   if reading.lacks_right() { @lost_right.mark(span) }
   @clips.listen(@position, window)
+  @short_blocks.listen(window)
+  @medium_blocks.listen(window)
+  @long_blocks.listen(window)
   @position = span.end
 }
 
@@ -62,7 +73,9 @@ pub fn Scanner.finish(take self) -> Findings {
   if not last_window.is_empty() { @listen(last_window) }
 
   stretches = @levels.stretches()
-  found = symptoms.of_kind(:dead_air, stretches.lost)
+  stuck = @short_blocks.finish() + @medium_blocks.finish() + @long_blocks.finish()
+  found = stuck.map(repeat => Symptom { kind: :stuck, span: repeat.span, period: repeat.period })
+    + symptoms.of_kind(:dead_air, stretches.lost)
     + symptoms.of_kind(:lost_left, @lost_left.finish())
     + symptoms.of_kind(:lost_right, @lost_right.finish())
     + symptoms.of_kind(:canceling, @canceling.finish())

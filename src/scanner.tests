@@ -1,4 +1,4 @@
-import ./sounds { hiss, inverted, music, silence }
+import ./sounds { hiss, inverted, looped, music, silence }
 import ./symptoms { Kind }
 
 fn scan(sound: [Frame]) -> Findings {
@@ -74,4 +74,43 @@ test "dead air can fill the whole recording" {
 test "a quiet passage isn't a symptom" {
   findings = scan(music(12_000, -55.0))
   expect findings.symptoms == [] and findings.quiet_passages == [Span { start: 0, end: 12_000 }]
+}
+
+test "a stuck buffer is found to the sample, once it has lasted long enough for its size" {
+  (period, needed) =
+    each((37, 999), (333, 999), (334, 3000), (1000, 3000), (1001, 6000), (2000, 6000))
+  lead = each(0, 1, 331, 777, 1999)
+  block = music(period, seed: 5)
+  expect symptoms_amid_music(music(lead) + looped(block, needed))
+    == [Symptom { ..symptom(:stuck, 2000 + lead, 2000 + lead + needed), period }]
+  expect symptoms_amid_music(music(lead) + looped(block, needed - 1)) == []
+}
+
+test "a loop that's off by one bit isn't a stuck buffer" {
+  var sound = looped(music(100), 5000)
+  for at in 0..5000 by 701 { sound[at].right ^= 1 }
+  expect symptoms_amid_music(sound) == []
+}
+
+test "a silent loop is dead air, and not a stuck buffer" {
+  expect symptoms_amid_music(looped(hiss(100, -70.0), 6000)) == [symptom(:dead_air, 2000, 8000)]
+}
+
+test "the findings don't depend on the chunks" (sizes: List<u16>) {
+  bytes = sounds.encode(
+    music(1234) + looped(music(77), 1500) + silence(5200) + inverted(music(2100)) + music(999, -3.0)
+  ) + [7]
+  var whole = Scanner(sounds.rate), pieces = Scanner(sounds.rate), at = 0
+  whole.add(bytes)
+  for size in sizes {
+    chunk = bytes[at..].first_items(size)
+    pieces.add(chunk)
+    at += chunk.size
+  }
+
+  for byte in bytes[at..] { pieces.add([byte]) }
+
+  findings = whole.finish()
+  expect findings.symptoms.map(found => found.kind) == [:stuck, :dead_air, :canceling, :clipping]
+  expect pieces.finish() == findings
 }

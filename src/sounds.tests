@@ -30,6 +30,11 @@ pub fn music(length: Size, level: F64 = -20.0, seed: u64 = 2) -> List<Frame> {
 
 pub fn silence(length: Size) -> List<Frame> { List.filled(length, Frame { left: 0, right: 0 }) }
 
+// Plays `block` over and over.
+pub fn looped(block: [Frame], length: Size) -> List<Frame> {
+  List.filled_by(length, at => block[at % block.size])
+}
+
 // The left channel, with its opposite on the right.
 pub fn inverted(sound: [Frame]) -> List<Frame> {
   sound.map(frame => Frame { left: frame.left, right: ~frame.left })

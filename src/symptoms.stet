@@ -2,6 +2,7 @@
 import ./spans { Span }
 
 pub table Kind | label: Str {
+  stuck        | "stuck buffer"
   dead_air     | "dead air"
   lost_left    | "lost left channel"
   lost_right   | "lost right channel"
@@ -9,7 +10,11 @@ pub table Kind | label: Str {
   clipping     | "clipping"
 }
 
-pub data Symptom { kind: Kind, span: Span }
+pub data Symptom {
+  kind: Kind,
+  span: Span,
+  period: Size? = none,  // the length of a stuck buffer's block
+}
 
 pub fn of_kind(kind: Kind, found: [Span]) -> List<Symptom> {
   found.map(span => Symptom { kind, span })
