@@ -1,0 +1,42 @@
+// Converts between the station's wall clock and positions in the recording.
+import zone { Zone }
+import ./pcm { Rate }
+
+pub table BadTime | problem: Str {
+  malformed       | "isn't a date and time such as 2027-01-07 22:00"
+  fractional      | "isn't a whole second"
+  ambiguous       | "comes twice, as the clocks go back: add its UTC offset, as in 01:30-04:00"
+  skipped         | "never comes, as the clocks go forward"
+}
+
+// Reads a local time, or one with a UTC offset, as seconds since 1970. Times are whole seconds so
+// that each falls exactly on a sample.
+fn parse_seconds(text: Str, local: Zone) -> Int {
+  parsed = zone.parse_iso8601(text) else fail BadTime.malformed
+  if parsed.local_time().time.ms != 0 or parsed.extra_nanos != 0 { fail BadTime.fractional }
+  match parsed.moment_in(local) {
+    :unique(moment) => moment.seconds()
+    :ambiguous(_, _) => fail BadTime.ambiguous
+    :skipped(_, _) => fail BadTime.skipped
+  }
+}
+
+pub type Timeline { pub readonly rate: Rate, local: Zone, start_seconds: Int }
+
+// `start` is the time of the recording's first sample.
+pub fn Timeline.new(start: Str, take local: Zone, rate: Rate) -> Timeline {
+  start_seconds = parse_seconds(start, local)
+  Timeline { rate, local, start_seconds }
+}
+
+// This is negative for a time before the recording.
+pub fn Timeline.position_of(self, time: Str) -> Int {
+  (parse_seconds(time, @local) - @start_seconds) * @rate
+}
+
+// The local time at a position, rounded down to the second, in a form that `position_of` reads.
+pub fn Timeline.time_at(self, position: Int) -> Text {
+  moment = Moment.from_seconds(@start_seconds + position.floor_div(@rate))
+  comes_twice = @local.to_moment(@local.to_local(moment)) is :ambiguous(_, _)
+  @local.format(if comes_twice { "%F %T%:z" } else { "%F %T" }, moment)
+}
