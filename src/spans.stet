@@ -5,6 +5,8 @@ pub data Span { start: Int, end: Int } where start < end
 
 pub fn Span.length(self) -> Int { @end - @start }
 
+pub fn Span.overlaps(self, other: Span) -> Bool { @start < other.end and other.start < @end }
+
 // Gathers marks that come close together, and keeps the bursts in which they add up to enough.
 pub type Bursts {
   max_gap: Int,
