@@ -1,6 +1,7 @@
 // What the scanner can hear going wrong.
 import ./spans { Span }
 
+// The most serious kind comes first.
 pub table Kind | label: Str {
   stuck        | "stuck buffer"
   dead_air     | "dead air"

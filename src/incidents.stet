@@ -1,0 +1,104 @@
+// Joins nearby symptoms into incidents, leaving out the silence that the schedule declares.
+import ./pcm { Rate }
+import ./quiet
+import ./spans { Span, is_clear_of, lies_within }
+import ./symptoms { Kind, Symptom }
+
+// Symptoms that are no further apart than this are one incident.
+const join_seconds = 5
+
+pub type Incident {
+  pub readonly span: Span,
+  pub readonly symptoms: List<Symptom>,  // in order of their starts
+}
+  // It runs from the start of one of its symptoms to the end of one, and covers them all.
+  claim every symptom in @symptoms { lies_within(symptom.span, @span) }
+  claim any symptom in @symptoms { symptom.span.start == @span.start }
+  claim any symptom in @symptoms { symptom.span.end == @span.end }
+
+fn Incident.new(first: Symptom) -> Incident { Incident { span: first.span, symptoms: [first] } }
+
+fn Incident.add(edit self, symptom: Symptom) {
+  @span = @span.hull(symptom.span)
+  @symptoms.push(symptom)
+}
+
+fn Incident.has(self, kind: Kind) -> Bool { @symptoms.any(symptom => symptom.kind == kind) }
+
+fn Incident.time_of(self, kind: Kind) -> Int {
+  @symptoms.sum(symptom => if symptom.kind == kind { symptom.span.length() } else { 0 })
+}
+
+// The most serious kind that lasts at least half as long as any other. So a stuck buffer explains
+// its own clipping, but a moment's stutter doesn't give its name to an hour of dead air.
+pub fn Incident.probable_kind(self) -> Kind {
+  claim any symptom in @symptoms { symptom.kind == result }
+
+  Kind.all.first_where(
+    kind => @has(kind) and Kind.all.all(other => 2 * @time_of(kind) >= @time_of(other))
+  ) else panic("some kind lasts longest")
+}
+
+// An incident that has dead air never grows into a declared silence, whatever else goes on there.
+fn Incident.can_take(self, symptom: Symptom, silences: [Span], max_gap: Int) -> Bool {
+  joined = @span.hull(symptom.span)
+  has_dead_air = symptom.kind == :dead_air or @has(:dead_air)
+  symptom.span.start - @span.end <= max_gap
+    and not (has_dead_air and silences.any(silence => silence.overlaps(joined)))
+}
+
+pub fn find(heard: [Symptom], silences: [Span], rate: Rate) -> List<Incident> {
+  // No part of a declared silence is in an incident that's called dead air, or that lists any.
+  claim every incident in result {
+    if incident.has(:dead_air) { is_clear_of(incident.span, silences) }
+  }
+
+  faults = without_declared(heard, silences, quiet.dead_air_seconds * rate)
+  join(faults.sorted_by(symptom => symptom.span.start), silences, join_seconds * rate)
+}
+
+// Cuts the declared silences out of dead air. What's left has to be long enough by itself.
+fn without_declared(heard: [Symptom], silences: [Span], min_length: Int) -> List<Symptom> {
+  claim every symptom in result {
+    if symptom.kind == :dead_air { is_clear_of(symptom.span, silences) }
+  }
+
+  var faults = List<Symptom>()
+  for symptom in heard {
+    if symptom.kind != :dead_air {
+      faults.push(symptom)
+      continue
+    }
+
+    for span in symptom.span.without(silences) {
+      if span.length() >= min_length { faults.push(Symptom { kind: :dead_air, span }) }
+    }
+  }
+
+  faults
+}
+
+fn join(faults: [Symptom], silences: [Span], max_gap: Int) -> List<Incident> {
+  proved require every symptom in faults {
+    if symptom.kind == :dead_air { is_clear_of(symptom.span, silences) }
+  }
+
+  // Each symptom is in exactly one incident.
+  claim result.flat_map(incident => incident.symptoms) == faults
+  claim every incident in result {
+    if incident.has(:dead_air) { is_clear_of(incident.span, silences) }
+  }
+
+  var incidents = List<Incident>()
+  for at, symptom in faults {
+    invariant incidents.flat_map(incident => incident.symptoms) == faults[..at]
+
+    if incidents.last() is some(latest) and latest.can_take(symptom, silences, max_gap) {
+      incidents[incidents.size - 1].add(symptom)
+    } else {
+      incidents.push(Incident(symptom))
+    }
+  }
+
+  incidents
+}
