@@ -2,24 +2,47 @@
 import cli
 import io
 import system
+import zone
+import ./incidents
 import ./pcm
+import ./report
 import ./scanner { Findings, Scanner }
+import ./schedule { Schedule }
+import ./timeline { Timeline }
 
 // Finds dead air, stuck buffers, clipping and canceling channels in a station's recorded output.
 data Options {
   recording: cli.FileOrDash,  // raw signed 16-bit little-endian stereo, or - for standard input
+  schedule: cli.File,         // CSV with the columns start, end, kind (show or silence) and title
+  start: Text,                // the local time of the first sample, such as "2027-01-07 22:00"
   rate: pcm.Rate = 48_000,    // samples in a second, for each channel
 }
 
-Options is cli.Cli { recording as "RECORDING", rate as "-r --rate HZ" }
+Options is cli.Cli {
+  recording as "RECORDING",
+  schedule as "SCHEDULE",
+  start as "-s --start TIME",
+  rate as "-r --rate HZ"
+}
 
 const no_faults = 0
+const faults_found = 1
 const bad_input = 2
 const output_lost = 3
 
 type Failure { exit_code: u8, message: Text }
 
 fn refusal(message: Str) -> Failure { Failure { exit_code: bad_input, message } }
+
+fn local_timeline(options: Options) -> Timeline {
+  local = zone.local(system.time_zone()) catch e { fail refusal("{e}") }
+  Timeline(options.start, local, options.rate) catch bad { fail refusal("--start {bad.problem}") }
+}
+
+fn read_schedule(path: Path, clock: Timeline) -> Schedule {
+  text = io.read_text(path) catch e { fail refusal("{e}") }
+  schedule.parse(text, clock) catch e { fail refusal("line {e.line} of the schedule: {e.problem}") }
+}
 
 fn scan(path: Path?, rate: pcm.Rate) -> Findings {
   var input = io.reader_or_stdin(path), listener = Scanner(rate)
@@ -28,10 +51,14 @@ fn scan(path: Path?, rate: pcm.Rate) -> Findings {
 }
 
 fn run(options: Options) -> u8 {
+  // The schedule is read first, so that a mistake in it doesn't waste a long scan.
+  clock = local_timeline(options)
+  plan = read_schedule(options.schedule.path(), clock)
   findings = scan(options.recording.path(), options.rate) catch e { fail refusal("{e}") }
   if findings.length == 0 { fail refusal("the recording is empty") }
 
-  io.write_stdout("{findings.length} samples\n") catch e {
+  found = incidents.find(findings.symptoms, plan.silences, options.rate)
+  io.write_stdout(report.write(findings, found, plan, clock)) catch e {
     fail Failure { exit_code: output_lost, message: "the report is incomplete: {e}" }
   }
 
@@ -40,7 +67,7 @@ fn run(options: Options) -> u8 {
     fail refusal("the recording ends in the middle of a sample: it's cut off, or not 16-bit stereo")
   }
 
-  no_faults
+  if found.is_empty() { no_faults } else { faults_found }
 }
 
 fn main() -> u8 {

@@ -1,30 +1,103 @@
 // These tests run the real main on a simulated machine.
-import server/scenarios { CommandResult, run_command }
+import server/scenarios { CommandResult, run_command, start_command }
+import ./sounds { encode, inverted, looped, music, silence }
+
+const plan = """
+  start,end,kind,title
+  2027-01-07 23:00,2027-01-08 00:00,show,Night Owls
+  2027-01-08 00:00,2027-01-08 01:00,show,Slow Hours
+  2027-01-08 00:00:30,2027-01-08 00:00:50,silence,Transmitter check
+  """
+
+const settings = "--start '2027-01-07 23:59:30' --rate 1000"
 
 fn with_tool(scene: fn()) {
-  scenarios.run(main, autostart: false, files: [("night.raw", "12345678")], scene)
+  recording = encode(music(3000))
+  files: List<(Str, [u8])> = [
+    ("plan.csv", plan.bytes),
+    ("bad.csv", "x".bytes),
+    ("good.raw", recording[..]),
+  ]
+  scenarios.run(main, autostart: false, files: files, scene)
 }
 
-test "it reads a file or standard input" with scenarios {
+fn check_input(input: [u8]) -> CommandResult { run_command("- plan.csv {settings}", input: input) }
+
+test "a healthy recording has no incidents" with scenarios {
   with_tool(() => {
-    expect run_command("night.raw") == CommandResult { stdout: "2 samples\n" }
-    expect run_command("-", input: "1234") == CommandResult { stdout: "1 samples\n" }
+    expect run_command("good.raw plan.csv {settings}") == CommandResult {
+      stdout: """
+        Checked 2027-01-07 23:59:30 to 2027-01-07 23:59:33 (3000 samples at 1000 Hz).
+
+        No incidents.
+
+        """,
+    }
   })
 }
 
-test "it refuses a recording that's missing or empty" with scenarios {
+test "a bad night gives each incident's time, probable kind and show" with scenarios {
+  night = music(10_000)
+    + inverted(music(4000, seed: 3))
+    + music(11_500, seed: 4)
+    + looped(music(256, seed: 5), 1500)
+    + silence(8000)
+    + music(25_000, -52.0)
+    + silence(22_000)  // The declared silence, which overruns a little.
+    + music(5000, seed: 6)
+    + looped(music(100, seed: 7), 2000)
   with_tool(() => {
-    expect run_command("x")
-      == CommandResult { exit_code: 2, stderr: "aircheck: \"x\": no such file or folder\n" }
-    expect run_command("-")
-      == CommandResult { exit_code: 2, stderr: "aircheck: the recording is empty\n" }
+    expect check_input(encode(night)) == CommandResult {
+      exit_code: 1,
+      stdout: """
+        Checked 2027-01-07 23:59:30 to 2027-01-08 00:00:59 (89000 samples at 1000 Hz).
+
+        3 incidents:
+        #  Time                 Length       Probable kind                  Show                     Samples
+        1  2027-01-07 23:59:40  0:00:04.000  canceling channels             Night Owls               10000-14000
+        2  2027-01-07 23:59:55  0:00:09.500  dead air                       Night Owls / Slow Hours  25500-35000
+           2027-01-07 23:59:55  0:00:01.500  - stuck buffer of 256 samples                           25500-27000
+           2027-01-07 23:59:57  0:00:08.000  - dead air                                              27000-35000
+        3  2027-01-08 00:00:57  0:00:02.000  stuck buffer of 100 samples    Slow Hours               87000-89000
+
+        Quiet, but probably not a fault:
+          2027-01-08 00:00:05  0:00:25.000  quiet passage  Slow Hours  35000-60000
+
+        """,
+    }
+  })
+}
+
+fn refused(message: Str) -> CommandResult {
+  CommandResult { exit_code: 2, stderr: "aircheck: {message}\n" }
+}
+
+test "it refuses input that it can't use" with scenarios {
+  with_tool(() => {
+    expect run_command("x plan.csv {settings}") == refused("\"x\": no such file or folder")
+    expect run_command("good.raw x {settings}") == refused("\"x\": no such file or folder")
+    expect check_input([]) == refused("the recording is empty")
+    expect run_command("good.raw bad.csv {settings}")
+      == refused("line 1 of the schedule: the header has to name the columns start,end,kind,title")
+    expect run_command("good.raw plan.csv --start 22:00")
+      == refused("--start isn't a date and time such as 2027-01-07 22:00")
+    expect run_command("good.raw plan.csv --start 2027-01-07 --rate 48").exit_code == 2
+    expect run_command("TZ=Nowhere/City good.raw plan.csv {settings}").exit_code == 2
   })
 }
 
 test "a recording that's cut off is reported on, and then flagged" with scenarios {
   with_tool(() => {
-    outcome = run_command("-", input: "12345")
-    expect outcome.exit_code == 2 and outcome.stdout == "1 samples\n"
+    outcome = check_input("12345")
+    expect outcome.exit_code == 2 and outcome.stdout.ends_with("No incidents.\n")
     expect outcome.stderr.contains("ends in the middle of a sample")
+  })
+}
+
+test "a report that can't be written isn't a success" with scenarios {
+  with_tool(() => {
+    process = start_command("good.raw plan.csv {settings}")
+    process.close_output()
+    expect process.wait_for_exit(1m) == 3
   })
 }

@@ -19,10 +19,11 @@ expect_text() {
 }
 
 printf '12345678' > night.raw
-expect_exit 0 "$PROGRAM" night.raw
+echo 'start,end,kind,title' > plan.csv
+expect_exit 0 "$PROGRAM" night.raw plan.csv --start '2027-01-07 22:00'
 expect_text out '2 samples'
 
-expect_exit 2 "$PROGRAM" missing
+expect_exit 2 "$PROGRAM" missing plan.csv --start '2027-01-07 22:00'
 expect_text err 'no such file or folder'
 
 expect_exit 0 "$PROGRAM" --help

@@ -1,0 +1,80 @@
+// Writes the engineer's report.
+import unicode
+import ./incidents { Incident }
+import ./quiet
+import ./scanner { Findings }
+import ./schedule { Schedule }
+import ./spans { Span }
+import ./symptoms { Symptom }
+import ./timeline { Timeline }
+
+pub fn write(findings: Findings, found: [Incident], plan: Schedule, clock: Timeline) -> Text {
+  var sections: List<Text> = [heading(findings.length, clock), incident_table(found, plan, clock)]
+
+  passages = findings.quiet_passages
+    .flat_map(passage => passage.without(plan.silences))
+    .filter(passage => passage.length() >= quiet.passage_seconds * clock.rate)
+  if not passages.is_empty() { sections.push(passage_table(passages, plan, clock)) }
+
+  sections.join("\n")
+}
+
+fn heading(length: Size, clock: Timeline) -> Text {
+  "Checked {clock.time_at(0)} to {clock.time_at(length)} ({length} samples at {clock.rate} Hz).\n"
+}
+
+fn incident_table(found: [Incident], plan: Schedule, clock: Timeline) -> Text {
+  if found.is_empty() { return "No incidents.\n" }
+
+  var rows: List<List<Text>> = [["#", "Time", "Length", "Probable kind", "Show", "Samples"]]
+  for at, incident in found {
+    shows = titles(plan, incident.span)
+    rows.push(row("{at + 1}", incident.span, summary(incident), shows, clock))
+    if needs_details(incident) {
+      for symptom in incident.symptoms {
+        rows.push(row("", symptom.span, "- {description(symptom)}", "", clock))
+      }
+    }
+  }
+
+  "{found.size.with_noun("incident", "incidents")}:\n{unicode.format_table(rows, [:right])}"
+}
+
+fn passage_table(passages: [Span], plan: Schedule, clock: Timeline) -> Text {
+  rows = passages.map(span => row("", span, "quiet passage", titles(plan, span), clock))
+  "Quiet, but probably not a fault:\n{unicode.format_table(rows, [])}"
+}
+
+fn row(number: Str, span: Span, kind: Str, shows: Str, clock: Timeline) -> List<Text> {
+  length = duration(span.length() * 1000 / clock.rate)
+  [number, clock.time_at(span.start), length, kind, shows, "{span.start}-{span.end}"]
+}
+
+// An incident's symptoms get rows of their own, unless those would all say the same.
+fn needs_details(incident: Incident) -> Bool {
+  first = incident.symptoms[0]
+  incident.symptoms.any(symptom => symptom.kind != first.kind or symptom.period != first.period)
+}
+
+fn summary(incident: Incident) -> Text {
+  if needs_details(incident) { return incident.probable_kind().label }
+
+  count = incident.symptoms.size
+  description(incident.symptoms[0]) + if count > 1 { ", {count} times" } else { "" }
+}
+
+fn description(symptom: Symptom) -> Text {
+  period = symptom.period else return symptom.kind.label
+  "{symptom.kind.label} of {period} samples"
+}
+
+fn titles(plan: Schedule, span: Span) -> Text {
+  shows = plan.shows_during(span)
+  if shows.is_empty() { "(no show)" } else { shows.map(show => show.title).join(" / ") }
+}
+
+fn duration(ms: Int) -> Text {
+  seconds = ms / 1000
+  minutes = seconds / 60
+  "{minutes / 60}:{(minutes % 60).zero_pad(2)}:{(seconds % 60).zero_pad(2)}.{(ms % 1000).zero_pad(3)}"
+}
