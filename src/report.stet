@@ -1,5 +1,6 @@
 // Writes the engineer's report.
 import unicode
+import ./changeovers { Group }
 import ./incidents { Incident }
 import ./quiet
 import ./scanner { Findings }
@@ -10,6 +11,11 @@ import ./timeline { Timeline }
 
 pub fn write(findings: Findings, found: [Incident], plan: Schedule, clock: Timeline) -> Text {
   var sections: List<Text> = [heading(findings.length, clock), incident_table(found, plan, clock)]
+
+  changes = changeovers.positions(plan.shows, findings.length, clock.rate)
+  for group in changeovers.recurring(found, changes, clock.rate) {
+    sections.push(group_table(group, changes.size, plan, clock))
+  }
 
   passages = findings.quiet_passages
     .flat_map(passage => passage.without(plan.silences))
@@ -38,6 +44,26 @@ fn incident_table(found: [Incident], plan: Schedule, clock: Timeline) -> Text {
   }
 
   "{found.size.with_noun("incident", "incidents")}:\n{unicode.format_table(rows, [:right])}"
+}
+
+fn group_table(group: Group, change_count: Size, plan: Schedule, clock: Timeline) -> Text {
+  var rows = List<List<Text>>()
+  for occasion in group.occasions {
+    outgoing = titles(plan, Span { start: occasion.change - 1, end: occasion.change })
+    incoming = titles(plan, Span { start: occasion.change, end: occasion.change + 1 })
+    numbers = occasion.incidents.map(index => "#{index + 1}").join(", ")
+    rows.push(["", clock.time_at(occasion.change), "{outgoing} -> {incoming}", numbers])
+  }
+
+  // A fault that's everywhere is at the changes too, and the engineer should see that.
+  others = if group.elsewhere == 0 {
+    ""
+  } else {
+    ", and {group.elsewhere.with_noun("time", "times")} elsewhere"
+  }
+
+  "Recurring {group.kind.label}, at {group.occasions.size} of {change_count} show changes{others}:\n"
+    + unicode.format_table(rows, [])
 }
 
 fn passage_table(passages: [Span], plan: Schedule, clock: Timeline) -> Text {

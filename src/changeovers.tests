@@ -1,0 +1,43 @@
+import ./symptoms { Symptom }
+
+const rate = 100
+
+// Times here are in seconds.
+fn span(start: Int, end: Int) -> Span { Span { start: start * rate, end: end * rate } }
+fn symptom(kind: Kind, start: Int, end: Int) -> Symptom { Symptom { kind, span: span(start, end) } }
+
+fn at(change: Int, indexes: List<Size>) -> Occasion {
+  Occasion { change: change * rate, incidents: indexes }
+}
+
+fn groups(heard: [Symptom]) -> List<Group> {
+  recurring(incidents.find(heard, [], rate), [1000 * rate, 2000 * rate, 3000 * rate], rate)
+}
+
+test "a change is the start or the end of a show, near the recording" {
+  shows =
+    [span(-900, -60), span(-60, 500), span(600, 1061)].map(slot => Show { title: "A", span: slot })
+  expect positions(shows, 1000 * rate, rate) == [-60 * rate, 500 * rate, 600 * rate]
+}
+
+test "a kind recurs if it starts or ends within a minute of two changes" {
+  heard = [
+    symptom(:dead_air, 700, 940),
+    symptom(:dead_air, 2061, 2070),
+    symptom(:dead_air, 3060, 3200),
+  ]
+  expect groups(heard)
+    == [Group { kind: :dead_air, occasions: [at(1000, [0]), at(3000, [2])], elsewhere: 1 }]
+}
+
+test "different kinds, one change or one long fault aren't a pattern" {
+  expect groups([symptom(:dead_air, 1000, 1010), symptom(:stuck, 2000, 2010)]) == []
+  expect groups([symptom(:stuck, 980, 990), symptom(:stuck, 1010, 1020)]) == []
+  expect groups([symptom(:canceling, 1000, 3000)]) == []
+}
+
+test "faults at changes are found inside a longer incident" {
+  heard = [symptom(:canceling, 0, 3500), symptom(:stuck, 1000, 1002), symptom(:stuck, 2000, 2002)]
+  expect groups(heard)
+    == [Group { kind: :stuck, occasions: [at(1000, [0]), at(2000, [0])], elsewhere: 0 }]
+}
