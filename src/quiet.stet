@@ -1,24 +1,38 @@
-// Tells a lost input from a quiet passage. Both are quiet, but a performance keeps changing its
-// level, while a lost input leaves nothing, or a hiss or a hum that holds steady.
+// Tells a lost input from a quiet passage. Both are quiet, but a performance keeps changing, while
+// a lost input leaves nothing, or a hiss or a hum that holds steady.
 import ./meter
-import ./pcm { Rate }
+import ./pcm { Frame, Rate }
 import ./spans { Bursts, Span }
+import ./texture { Texture }
 
 pub const dead_air_seconds = 5
 pub const passage_seconds = 10
 
 const quiet = meter.power_at(-40.0)
 
-// All levels below this count as the same, since none of them can be heard.
+// All sounds below this count as the same, since none of them can be heard.
 const inaudible = meter.power_at(-70.0)
 
-// A steady level stays within 3 dB of where it began.
-const steady_ratio = 2.0
+// A steady sound keeps its texture. Its whole level may wander by 10 dB, as rumble's does.
+const wander_ratio = 10.0
 
 // Some windows may stray, so that a tick or a record's run-out groove can't hide a lost input.
 const stray_percent = 8
 
-// An input is lost if its level stays steady for `seconds`, from a start below `ceiling`.
+// One window. Its texture is left blank if it's too loud to be part of a lost input.
+type Sound { power: F64, texture: Texture }
+
+fn Sound.is_as_loud_as(self, other: Sound) -> Bool {
+  max(@power, other.power) <= wander_ratio * min(@power, other.power) or @is_inaudible_with(other)
+}
+
+fn Sound.is_inaudible_with(self, other: Sound) -> Bool { max(@power, other.power) < inaudible }
+
+fn Sound.is_like(self, other: Sound) -> Bool {
+  @is_inaudible_with(other) or (@is_as_loud_as(other) and @texture.is_like(other.texture))
+}
+
+// An input is lost if its sound stays steady for `seconds`, from a start below `ceiling`.
 type Rule { ceiling: F64, seconds: Int }
 
 // A louder sound is likelier to be a held note, so it has to last longer.
@@ -27,49 +41,55 @@ const rules: List<Rule> = [
   Rule { ceiling: quiet, seconds: 30 },
 ]
 
-fn Rule.is_met_by(self, powers: [F64]) -> Bool {
-  first = powers[0]
-  first < @ceiling
-    and is_near(powers[powers.size - 1], first)
-    and 100 * powers.count(power => not is_near(power, first)) <= stray_percent * powers.size
+// The last window is checked so that the strays can't be the start of the sound that follows.
+fn Rule.is_met_by(self, sounds: [Sound]) -> Bool {
+  first = sounds[0]
+  first.power < @ceiling
+    and sounds[sounds.size - 1].is_as_loud_as(first)
+    and 100 * sounds.count(sound => not sound.is_like(first)) <= stray_percent * sounds.size
 }
 
-fn is_near(power: F64, other: F64) -> Bool {
-  (power <= other * steady_ratio) & (other <= power * steady_ratio)
-}
-
-// The loudness of each window so far.
-pub type Levels { window: pcm.WindowSize, length: Size = 0, powers: List<F64> = [] }
+// The sound of each window so far.
+pub type Levels { window: pcm.WindowSize, length: Size = 0, sounds: List<Sound> = [] }
 
 pub fn Levels.new(rate: Rate) -> Levels { Levels { window: pcm.window_size(rate) } }
 
 // Only the last window may be short.
-pub fn Levels.add(edit self, frames: Size, reading: meter.Reading) {
-  @powers.push(max(reading.loudness(), inaudible))
-  @length += frames
+pub fn Levels.add(edit self, frames: [Frame], reading: meter.Reading) {
+  power = reading.loudness()
+  @sounds.push(Sound {
+    power,
+    texture: if power < quiet * wander_ratio {
+      texture.of(frames, @window)
+    } else {
+      texture.blank()
+    },
+  })
+
+  @length += frames.size
 }
 
 pub data Stretches { lost: List<Span>, quiet: List<Span> }
 
 pub fn Levels.stretches(self) -> Stretches {
-  is_lost = lost_windows(@powers)
+  is_lost = lost_windows(@sounds)
   var lost = Bursts(max_gap: 0, min_marked: 1)
   var passages = Bursts(max_gap: 0, min_marked: passage_seconds * pcm.windows_per_second * @window)
-  for at, power in @powers {
+  for at, sound in @sounds {
     span = Span { start: at * @window, end: min((at + 1) * @window, @length) }
-    if is_lost[at] { lost.mark(span) } else if power < quiet { passages.mark(span) }
+    if is_lost[at] { lost.mark(span) } else if sound.power < quiet { passages.mark(span) }
   }
 
   Stretches { lost: lost.finish(), quiet: passages.finish() }
 }
 
 // For each window, whether it's part of some stretch that meets a rule.
-fn lost_windows(powers: [F64]) -> List<Bool> {
-  var is_lost = List.filled(powers.size, false)
+fn lost_windows(sounds: [Sound]) -> List<Bool> {
+  var is_lost = List.filled(sounds.size, false)
   for rule in rules {
     count = rule.seconds * pcm.windows_per_second
-    for end in count..=powers.size {
-      if rule.is_met_by(powers[end - count..end]) { is_lost[end - count..end].fill(true) }
+    for end in count..=sounds.size {
+      if rule.is_met_by(sounds[end - count..end]) { is_lost[end - count..end].fill(true) }
     }
   }
 

@@ -1,3 +1,5 @@
+import math { tau }
+import random
 import ./pcm { Frame }
 import ./sounds { hiss, music, shaped_noise, silence }
 
@@ -5,7 +7,7 @@ import ./sounds { hiss, music, shaped_noise, silence }
 fn amid_music(sound: [Frame]) -> Stretches {
   var levels = Levels(sounds.rate)
   whole = music(1000) + sound + music(1000)
-  for window in whole.chunks(100) { levels.add(window.size, meter.measure(window)) }
+  for window in whole.chunks(100) { levels.add(window, meter.measure(window)) }
   levels.stretches()
 }
 
@@ -30,8 +32,12 @@ test "a constant offset is silence" {
 
 test "hiss is a lost input, and music at the same level is a quiet passage" (seed: u64) {
   level = each(-62.0, -57.0, -53.0)
-  expect amid_music(hiss(12_000, level, seed)) == only_lost(1000, 13_000)
   expect amid_music(music(12_000, level, seed)) == only_quiet(1000, 13_000)
+
+  // With about one seed in 20,000, a window at the edge is unlike the rest of the hiss.
+  found = amid_music(hiss(12_000, level, seed))
+  expect found.quiet == [] and found.lost.size == 1
+  expect found.lost[0].start is 1000 | 1100 and found.lost[0].end is 12_900 | 13_000
 }
 
 test "louder hiss has to last half a minute" {
@@ -62,4 +68,47 @@ test "an input that's lost during a quiet passage is told apart from it" {
     lost: [Span { start: 13_000, end: 19_000 }],
     quiet: [Span { start: 1000, end: 13_000 }],
   }
+}
+
+// The tests below need a real rate, since they're about pitch.
+const real_rate = 16_000
+
+// Twelve seconds of the wave that `voice` gives for each time, over a little hiss.
+fn stretches_of(voice: fn(F64) -> F64) -> Stretches {
+  var whole = hiss(12 * real_rate, -72.0), levels = Levels(real_rate)
+  for at in 0..whole.size {
+    sample = i16(voice(F64(at) / F64(real_rate)).to_int() else panic("that's a soft sound"))
+    whole[at].left += sample
+    whole[at].right += sample
+  }
+
+  for window in whole.chunks(real_rate / 10) { levels.add(window, meter.measure(window)) }
+  levels.stretches()
+}
+
+test "soft notes at an even level are a quiet passage" {
+  pitches = [262.0, 392.0, 330.0, 523.0, 440.0, 349.0, 294.0]
+  expect stretches_of(time => {
+    note = (time * 3.0).to_int() else panic("that's a small number")
+    80.0 * (tau * pitches[note % pitches.size] * time).sin()
+  }) == only_quiet(0, 12 * real_rate)
+}
+
+test "mains hum and buzz are a lost input" {
+  hertz = each(50.03, 59.96)
+  expect stretches_of(time => 80.0 * (tau * hertz * time).sin()) == only_lost(0, 12 * real_rate)
+  expect stretches_of(time => 300.0 * (tau * hertz * time).sin().powi(200))
+    == only_lost(0, 12 * real_rate)
+}
+
+test "rumble is a lost input, though its level wanders" {
+  var rng = random.new(each(1, 2, 3)), drift = 0.0
+  expect stretches_of(_ => {
+    drift = 0.997 * drift + 3.0 * rng.normal()
+    drift
+  }) == only_lost(0, 12 * real_rate)
+}
+
+test "one chance difference in hiss doesn't move the start of a lost input" {
+  expect amid_music(hiss(12_000, -62.0, seed: each(1, 2, 3227))) == only_lost(1000, 13_000)
 }

@@ -57,7 +57,7 @@ pub fn Scanner.add(edit self, chunk: [u8]) {
 fn Scanner.listen(edit self, window: [Frame]) {
   span = Span { start: @position, end: @position + window.size }
   reading = meter.measure(window)
-  @levels.add(window.size, reading)
+  @levels.add(window, reading)
   if reading.is_canceling() { @canceling.mark(span) }
   if reading.lacks_left() { @lost_left.mark(span) }
   if reading.lacks_right() { @lost_right.mark(span) }
