@@ -22,7 +22,11 @@ spec fn sample_of(low: u8, high: u8) -> Int {
 
 // Whether `frames` are all the whole frames in `bytes`.
 pub spec fn encodes(bytes: [u8], frames: [Frame]) -> Bool {
-  frames.size == bytes.size / 4 and every i in 0..frames.size {
+  frames.size == bytes.size / 4 and begins_with(bytes, frames)
+}
+
+pub spec fn begins_with(bytes: [u8], frames: [Frame]) -> Bool {
+  frames.size <= bytes.size / 4 and every i in 0..frames.size {
     frames[i].left == sample_of(bytes[4 * i], bytes[4 * i + 1])
       and frames[i].right == sample_of(bytes[4 * i + 2], bytes[4 * i + 3])
   }

@@ -12,6 +12,30 @@ pub data Repeat { span: Span, period: Size }
 // A block is silent unless one channel moves this far, which a tone at -60 dBFS just does.
 const min_swing = 64
 
+spec fn repeats_exactly(sound: [Frame], start: Int, end: Int, period: Int) -> Bool {
+  0 <= start
+    and period >= 1
+    and start + period <= end <= sound.size
+    and every at in start + period..end { sound[at] == sound[at - period] }
+}
+
+spec fn swings_between(a: Frame, b: Frame) -> Bool {
+  a.left - b.left >= min_swing or a.right - b.right >= min_swing
+}
+
+spec fn is_audible(sound: [Frame], start: Int, end: Int) -> Bool {
+  0 <= start and end <= sound.size and any i in start..end {
+    any j in start..end { swings_between(sound[i], sound[j]) }
+  }
+}
+
+// Whether `sound` has a block there that isn't silent, and that plays exactly at least three times.
+pub spec fn is_stuck(sound: [Frame], span: Span, period: Int) -> Bool {
+  repeats_exactly(sound, span.start, span.end, period)
+    and is_audible(sound, span.start, span.end)
+    and span.end - span.start >= 3 * period
+}
+
 pub type Finder {
   min_period: Size,
   step: Size,
@@ -20,26 +44,40 @@ pub type Finder {
   searched: Size = 0,        // the position where the last step ended
   current: Repeat? = none,   // it reaches `searched`, and may go on
   found: List<Repeat> = [],
+  pub readonly heard: ProofOnly<List<Frame>> = proof_only([]),
 }
+  claim @first <= @searched <= @heard.size and @recent == @heard[@first..]
+  claim if @current is some(repeat) {
+    repeats_exactly(@heard, repeat.span.start, repeat.span.end, repeat.period)
+      and is_audible(@heard, repeat.span.start, repeat.span.end)
+      and repeat.period <= @step
+  }
+  claim every repeat in @found { is_stuck(@heard, repeat.span, repeat.period) }
 
 // Makes a Finder for periods above `shorter_period`, and up to `max_period`.
 pub fn Finder.new(shorter_period: Size, max_period: Size) -> Finder {
   require shorter_period < max_period
+  claim result.heard == []
 
   Finder { min_period: shorter_period + 1, step: max_period }
 }
 
 pub fn Finder.listen(edit self, frames: [Frame]) {
+  claim @heard == old @heard + frames
+
   @recent.extend(frames)
+  @heard = proof_only(@heard + frames)
   while @searched + @step <= @first + @recent.size {
     @searched += @step
     @follow(@searched)
     if @current is none and @searched >= 2 * @step { @current = @search() }
-    @forget_before(@searched - 2 * @step)
+    @forget_old_frames()
   }
 }
 
 pub fn Finder.finish(take self) -> List<Repeat> {
+  claim every repeat in result { is_stuck(old @heard, repeat.span, repeat.period) }
+
   @follow(@first + @recent.size)
   @close()
   @found
@@ -59,13 +97,20 @@ fn Finder.close(edit self) {
 
 // Looks for a repeat that covers the last two steps.
 fn Finder.search(self) -> Repeat? {
+  claim if result is some(repeat) {
+    repeats_exactly(@heard, repeat.span.start, repeat.span.end, repeat.period)
+      and is_audible(@heard, repeat.span.start, repeat.span.end)
+      and repeat.period <= @step
+  }
+
   frames = @recent[..@searched - @first]
   period = try shortest_period(frames[frames.size - 2 * @step..], @step)
   if period < @min_period or is_silent(frames[frames.size - period..]) { return none }
   Repeat { span: Span { start: @first + repeat_start(frames, period), end: @searched }, period }
 }
 
-fn Finder.forget_before(edit self, position: Int) {
+fn Finder.forget_old_frames(edit self) {
+  position = @searched - 2 * @step
   if position <= @first { return }
   @recent.remove_range(0, position - @first)
   @first = position
@@ -74,6 +119,8 @@ fn Finder.forget_before(edit self, position: Int) {
 // The least shift, up to `limit`, that leaves `frames` matching themselves. This is Knuth, Morris
 // and Pratt's table, so it takes linear time even for a block that's mostly zeros.
 fn shortest_period(frames: [Frame], limit: Size) -> Size? {
+  claim if result is some(period) and frames.size >= 2 { period <= limit }
+
   // For each prefix, the length of the longest shorter one that it ends with.
   var borders: List<u32> = [0], border = 0
   for at in 1..frames.size {
@@ -88,6 +135,8 @@ fn shortest_period(frames: [Frame], limit: Size) -> Size? {
 
 // Where the repeat that ends `frames` begins.
 fn repeat_start(frames: [Frame], period: Size) -> Size {
+  claim if period >= 1 { repeats_exactly(frames, result, frames.size, period) }
+
   var start = frames.size - period
   while start > 0 and frames[start - 1] == frames[start - 1 + period] { start -= 1 }
   start
@@ -95,12 +144,17 @@ fn repeat_start(frames: [Frame], period: Size) -> Size {
 
 // Where a repeat that has reached `from` ends.
 fn repeat_end(frames: [Frame], from: Size, period: Size) -> Size {
+  claim from <= result <= max(from, frames.size)
+  claim every at in from..result { at >= period and frames[at] == frames[at - period] }
+
   var end = from
   while end < frames.size and frames[end] == frames[end - period] { end += 1 }
   end
 }
 
 fn is_silent(block: [Frame]) -> Bool {
+  claim result or is_audible(block, 0, block.size)
+
   not (swings(block.map(frame => frame.left)) or swings(block.map(frame => frame.right)))
 }
 
