@@ -47,11 +47,51 @@ fn Incident.can_take(self, symptom: Symptom, silences: [Span], max_gap: Int) -> 
     and not (has_dead_air and silences.any(silence => silence.overlaps(joined)))
 }
 
+spec fn respects(incident: Incident, silences: [Span]) -> Bool {
+  every symptom in incident.symptoms {
+    if symptom.kind == :dead_air { is_clear_of(incident.span, silences) }
+  }
+}
+
+spec fn all_symptoms(found: [Incident]) -> [Symptom] {
+  found.flat_map(incident => incident.symptoms)
+}
+
+// Whether `kept` has the same symptoms as `heard`, leaving dead air aside.
+spec fn keeps_the_rest(heard: [Symptom], kept: [Symptom]) -> Bool {
+  (every symptom in heard { symptom.kind == :dead_air or kept.has(symptom) })
+    and (every symptom in kept { symptom.kind == :dead_air or heard.has(symptom) })
+}
+
+// Whether `kept` covers each stretch of dead air in `heard` that's undeclared and long enough.
+spec fn keeps_dead_air(
+  heard: [Symptom],
+  kept: [Symptom],
+  silences: [Span],
+  min_length: Int,
+) -> Bool {
+  every stretch: Span {
+    if has_dead_air_over(heard, stretch)
+        and is_clear_of(stretch, silences)
+        and stretch.end - stretch.start >= min_length {
+      has_dead_air_over(kept, stretch)
+    }
+  }
+}
+
+spec fn has_dead_air_over(found: [Symptom], stretch: Span) -> Bool {
+  any symptom in found {
+    symptom.kind == :dead_air and lies_within(stretch, symptom.span)
+  }
+}
+
 pub fn find(heard: [Symptom], silences: [Span], rate: Rate) -> List<Incident> {
   // No part of a declared silence is in an incident that's called dead air, or that lists any.
-  claim every incident in result {
-    if incident.has(:dead_air) { is_clear_of(incident.span, silences) }
-  }
+  claim every incident in result { respects(incident, silences) }
+
+  // A declaration hides nothing else, and nothing is made up.
+  claim keeps_the_rest(heard, all_symptoms(result))
+  claim keeps_dead_air(heard, all_symptoms(result), silences, 5 * rate)
 
   faults = without_declared(heard, silences, quiet.dead_air_seconds * rate)
   join(faults.sorted_by(symptom => symptom.span.start), silences, join_seconds * rate)
@@ -63,19 +103,37 @@ fn without_declared(heard: [Symptom], silences: [Span], min_length: Int) -> List
     if symptom.kind == :dead_air { is_clear_of(symptom.span, silences) }
   }
 
-  var faults = List<Symptom>()
-  for symptom in heard {
-    if symptom.kind != :dead_air {
-      faults.push(symptom)
-      continue
-    }
+  claim keeps_the_rest(heard, result)
+  claim keeps_dead_air(heard, result, silences, min_length)
 
-    for span in symptom.span.without(silences) {
-      if span.length() >= min_length { faults.push(Symptom { kind: :dead_air, span }) }
+  var faults = List<Symptom>()
+  for at, symptom in heard {
+    invariant keeps_dead_air(heard[..at], faults, silences, min_length)
+
+    if symptom.kind == :dead_air {
+      faults.append(undeclared_parts(symptom.span, silences, min_length))
+    } else {
+      faults.push(symptom)
     }
   }
 
   faults
+}
+
+fn undeclared_parts(dead_air: Span, silences: [Span], min_length: Int) -> List<Symptom> {
+  claim every part in result { part.kind == :dead_air and is_clear_of(part.span, silences) }
+  claim every stretch: Span {
+    if lies_within(stretch, dead_air)
+        and is_clear_of(stretch, silences)
+        and stretch.end - stretch.start >= min_length {
+      has_dead_air_over(result, stretch)
+    }
+  }
+
+  symptoms.of_kind(
+    :dead_air,
+    dead_air.without(silences).filter(span => span.length() >= min_length),
+  )
 }
 
 fn join(faults: [Symptom], silences: [Span], max_gap: Int) -> List<Incident> {
@@ -84,14 +142,12 @@ fn join(faults: [Symptom], silences: [Span], max_gap: Int) -> List<Incident> {
   }
 
   // Each symptom is in exactly one incident.
-  claim result.flat_map(incident => incident.symptoms) == faults
-  claim every incident in result {
-    if incident.has(:dead_air) { is_clear_of(incident.span, silences) }
-  }
+  claim all_symptoms(result) == faults
+  claim every incident in result { respects(incident, silences) }
 
   var incidents = List<Incident>()
   for at, symptom in faults {
-    invariant incidents.flat_map(incident => incident.symptoms) == faults[..at]
+    invariant all_symptoms(incidents) == faults[..at]
 
     if incidents.last() is some(latest) and latest.can_take(symptom, silences, max_gap) {
       incidents[incidents.size - 1].add(symptom)
