@@ -46,6 +46,11 @@ fn read_schedule(path: Path, clock: Timeline) -> Schedule {
 
 fn scan(path: Path?, rate: pcm.Rate) -> Findings {
   var input = io.reader_or_stdin(path), listener = Scanner(rate)
+  _ = input.fill(pcm.signature_bytes)
+  if pcm.file_format(input.buffered()) is some(format) {
+    fail refusal("the recording is in {format} format: decode it to raw samples first")
+  }
+
   while input.next() is some(chunk) { listener.add(chunk) }
   listener.finish()
 }
@@ -54,7 +59,7 @@ fn run(options: Options) -> u8 {
   // The schedule is read first, so that a mistake in it doesn't waste a long scan.
   clock = local_timeline(options)
   plan = read_schedule(options.schedule.path(), clock)
-  findings = scan(options.recording.path(), options.rate) catch e { fail refusal("{e}") }
+  findings = scan(options.recording.path(), options.rate) catch io.Error(e) { fail refusal("{e}") }
   if findings.length == 0 { fail refusal("the recording is empty") }
 
   found = incidents.find(findings.symptoms, plan.silences, options.rate)

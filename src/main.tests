@@ -76,6 +76,10 @@ test "it refuses input that it can't use" with scenarios {
   with_tool(() => {
     expect run_command("x plan.csv {settings}") == refused("\"x\": no such file or folder")
     expect run_command("good.raw x {settings}") == refused("\"x\": no such file or folder")
+    expect check_input("RIFF1234WAVE")
+      == refused("the recording is in WAV format: decode it to raw samples first")
+    expect check_input("ID3\u{4}1234")
+      == refused("the recording is in MP3 format: decode it to raw samples first")
     expect check_input([]) == refused("the recording is empty")
     expect run_command("good.raw bad.csv {settings}")
       == refused("line 1 of the schedule: the header has to name the columns start,end,kind,title")

@@ -42,6 +42,24 @@ pub fn decode(bytes: [u8]) -> List<Frame> {
   })
 }
 
+// Returns the format's name if the input starts as a common kind of audio file does. Compressed
+// sound would be read as healthy noise, whatever was in it.
+pub fn file_format(start: [u8]) -> Str? {
+  signatures.first_where(((magic, _)) => start.starts_with(magic))?.1
+}
+
+pub const signature_bytes = 4
+
+const signatures: List<(Text, Text)> = [
+  ("RIFF", "WAV"),
+  ("RF64", "WAV"),
+  ("FORM", "AIFF"),
+  ("fLaC", "FLAC"),
+  ("OggS", "Ogg"),
+  ("ID3\u{3}", "MP3"),
+  ("ID3\u{4}", "MP3"),
+]
+
 // Cuts the input into windows at fixed positions, so that nothing after it sees the chunks.
 pub type Cutter { pub readonly window_bytes: Size, pub readonly pending: List<u8> }
   claim @pending.size < @window_bytes
