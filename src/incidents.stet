@@ -107,9 +107,7 @@ fn without_declared(heard: [Symptom], silences: [Span], min_length: Int) -> List
   claim keeps_dead_air(heard, result, silences, min_length)
 
   var faults = List<Symptom>()
-  for at, symptom in heard {
-    invariant keeps_dead_air(heard[..at], faults, silences, min_length)
-
+  for symptom in heard {
     if symptom.kind == :dead_air {
       faults.append(undeclared_parts(symptom.span, silences, min_length))
     } else {

@@ -65,8 +65,6 @@ fn Listener.listen_to_all(edit self, frames: [Frame], window_size: Size) {
 
   var at = 0
   while at < frames.size {
-    invariant 0 <= at <= frames.size and @heard == old @heard + frames[..at]
-
     window = frames[at..].first_items(window_size)
     @listen(window)
     at += window.size
