@@ -23,6 +23,15 @@ echo 'start,end,kind,title' > plan.csv
 expect_exit 0 "$PROGRAM" night.raw plan.csv --start '2027-01-07 22:00'
 expect_text out '2 samples'
 
+# Six seconds of silence give the same report from a file as from a pipe of seven-byte writes.
+head -c 192000 /dev/zero > silent.raw
+expect_exit 1 "$PROGRAM" silent.raw plan.csv --start '2027-01-07 22:00' --rate 8000
+expect_text out 'dead air       (no show)  0-48000'
+mv out from_file
+dd if=silent.raw bs=7 2> /dev/null |
+  expect_exit 1 "$PROGRAM" - plan.csv --start '2027-01-07 22:00' --rate 8000
+diff from_file out
+
 expect_exit 2 "$PROGRAM" missing plan.csv --start '2027-01-07 22:00'
 expect_text err 'no such file or folder'
 
