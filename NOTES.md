@@ -7,6 +7,9 @@
   silences, each with a start and an end.
 - **How quiet, and for how long?** The spec gives no thresholds. Ours are guesses that haven't been
   tried on a real station's output.
+- **Is a deliberate exact loop a fault?** A digital test tone, or a bar that's looped bit for bit,
+  can't be told from a stuck buffer, so it's reported as one.
+- **Is one lost channel a "lost input"?** We take it to be, and report it as a kind of its own.
 
 ## Rules that must always hold
 1. A stuck buffer is reported only when samples that aren't silent repeat exactly.
@@ -16,3 +19,22 @@
 4. A quiet passage isn't called a lost input, and a lost input isn't passed off as a quiet passage.
 5. No symptom gets lost when symptoms are joined: each is in exactly one incident.
 6. An incident is blamed only on the shows that were on while it lasted.
+
+## Other rules
+- A block is silent if neither channel spans 64 sample values. So a constant offset is dead air.
+- Anything below -70 dBFS is silence, even if it's music. Hum above -40 dBFS is never dead air.
+- A held, unchanging note that's quiet enough can't be told from hum, and is called dead air.
+- Ticks in up to 8% of a lost input's windows don't hide it.
+- Clipping that happened upstream, and was then turned down, isn't found.
+- Clipping, canceling and a lost channel carry on across pauses of up to 2 s. Canceling is ignored
+  below -50 dBFS.
+- Silence that overruns its declaration is dead air only if the overrun is 5 s or more.
+- A declared silence excuses only dead air and quiet passages. Dead air is never joined across one.
+- Silence while no show is scheduled is dead air, unless it's declared.
+- An incident's probable kind is the first of stuck buffer, dead air, lost channel, canceling and
+  clipping that lasts at least half as long as any other. If its symptoms differ, each is listed.
+- Each start or end of a show is a show change. A symptom counts for one change at most.
+- Times are whole seconds, and a date with no time means midnight.
+- The schedule's rows and columns may be in any order, and other columns are ignored.
+- An empty recording is refused, and so is one that starts like a WAV, AIFF, FLAC, Ogg or tagged MP3
+  file. One that ends in the middle of a sample gets its report, and then exits with 2.

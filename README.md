@@ -1,4 +1,74 @@
 # aircheck
 
 Scans a radio station's raw recorded output for dead air, stuck buffers, clipping and stereo
-channels that cancel each other on a single speaker.
+channels that cancel each other on a single speaker. It gives each incident's time, probable kind
+and show, and groups the faults that recur at show changes. Eight hours take about 15 seconds,
+or two to three times that if the whole night is faulty.
+
+## Running it
+Build it with `stet release -o out/aircheck`, and then:
+
+    out/aircheck night.raw schedule.csv --start "2027-01-07 22:00"
+
+- The recording is signed 16-bit little-endian stereo with no header, or `-` for standard input.
+  It's taken as 48000 Hz unless you pass `--rate`, which may be from 100 to 384000.
+- `--start` is the time of its first sample.
+- Times are in the machine's zone, or the one in `TZ`. In the hour that comes twice when the clocks
+  go back, add the UTC offset, as in `2027-11-07 01:30-04:00`.
+
+The schedule is CSV. Shows can't overlap each other, but a silence can be anywhere.
+
+    start,end,kind,title
+    2027-01-07 22:00,2027-01-08 00:00,show,Night Owls
+    2027-01-08 00:00,2027-01-08 03:00,show,Slow Hours
+    2027-01-08 03:00,2027-01-08 06:00,show,Dawn Chorus
+    2027-01-08 04:00,2027-01-08 04:30,silence,Transmitter check
+
+A report looks like this. A sample range leaves out its end.
+
+    Checked 2027-01-07 22:00:00 to 2027-01-08 06:00:00 (1382400000 samples at 48000 Hz).
+
+    3 incidents:
+    #  Time                 Length       Probable kind                 Show                      Samples
+    1  2027-01-07 23:00:00  0:00:02.083  stuck buffer of 1024 samples  Night Owls                172812345-172912346
+    2  2027-01-08 00:00:00  0:00:42.000  dead air                      Slow Hours                345600000-347616000
+    3  2027-01-08 02:59:50  0:00:25.000  dead air                      Slow Hours / Dawn Chorus  863520000-864720000
+
+    Recurring dead air, at 2 of 4 show changes:
+      2027-01-08 00:00:00  Night Owls -> Slow Hours   #2
+      2027-01-08 03:00:00  Slow Hours -> Dawn Chorus  #3
+
+It exits with 0 for no incidents, 1 for some, 2 for bad input, and 3 if the report can't be written.
+
+## What it listens for
+| Kind | Rule |
+|-|-|
+| Stuck buffer | A block that isn't silent repeats exactly: for 1 s if it's up to 1/3 s long, for 3 s if up to 1 s, and for 6 s if up to 2 s |
+| Dead air | Silence, or an unchanging hiss, hum or rumble: 5 s below -50 dBFS, or 30 s below -40 dBFS |
+| Lost left or right channel | One is below -60 dBFS while the other is above -40 dBFS, for 10 s |
+| Canceling channels | A single speaker would lose 6 dB or more, for 2 s |
+| Clipping | Runs of three or more samples at full scale add up to 5 ms |
+| Quiet passage | Any other 10 s below -40 dBFS. It's listed, but isn't an incident |
+
+Stuck buffers and clipping are placed to the sample, and the rest in steps of a tenth of a second.
+Symptoms within 5 s of each other are one incident. A kind recurs if it starts or ends within a
+minute of two or more show changes.
+
+## What's proved, and what's tested
+Proved, for every input:
+- Where the scan finds a stuck buffer, the input's samples repeat exactly at least three times, and
+  one channel spans at least 64 values. That it finds every one is only tested, against a search of
+  every start and period.
+- The input is cut into the same windows however it arrives in chunks, and no byte is lost. That the
+  findings are then the same too is only tested.
+- An incident with dead air in it has no sample in a declared silence. A declaration hides nothing
+  else: every other symptom, and every undeclared 5 s of the dead air that was heard, is in an
+  incident.
+- Joining neither loses nor repeats a symptom. An incident runs from the first sample of its
+  symptoms to the last, and its probable kind is the kind of one of them.
+- The shows that are looked up for an incident are just those that were on during it.
+
+Only tested, and on made-up sound: hearing dead air, quiet passages, clipping and channel faults,
+which symptoms are joined, which kind is chosen, the grouping at show changes, reading the schedule
+and its times, and printing the report. One test pipes a whole night through the built program.
+Overflow and indexes are checked at run time where they aren't proved.
