@@ -1,7 +1,7 @@
 // Joins nearby symptoms into incidents, leaving out the silence that the schedule declares.
 import ./pcm { Rate }
 import ./quiet
-import ./spans { Span, is_clear_of, lies_within }
+import ./spans { Span, includes, is_clear_of, lies_within }
 import ./symptoms { Kind, Symptom }
 
 // Symptoms that are no further apart than this are one incident.
@@ -57,10 +57,26 @@ spec fn all_symptoms(found: [Incident]) -> [Symptom] {
   found.flat_map(incident => incident.symptoms)
 }
 
-// Whether `kept` has the same symptoms as `heard`, leaving dead air aside.
+// Whether `kept` has each symptom just as often as `heard` does, leaving dead air aside.
 spec fn keeps_the_rest(heard: [Symptom], kept: [Symptom]) -> Bool {
-  (every symptom in heard { symptom.kind == :dead_air or kept.has(symptom) })
-    and (every symptom in kept { symptom.kind == :dead_air or heard.has(symptom) })
+  every symptom: Symptom {
+    symptom.kind == :dead_air or kept.count_of(symptom) == heard.count_of(symptom)
+  }
+}
+
+// Whether all the dead air in `kept` was heard and is long enough, and none has been repeated.
+spec fn adds_no_dead_air(heard: [Symptom], kept: [Symptom], min_length: Int) -> Bool {
+  (every symptom in kept {
+    if symptom.kind == :dead_air {
+      has_dead_air_over(heard, symptom.span)
+        and symptom.span.end - symptom.span.start >= min_length
+        and symptom.period is none
+    }
+  }) and every at: Int { dead_air_count(kept, at) <= dead_air_count(heard, at) }
+}
+
+spec fn dead_air_count(found: [Symptom], at: Int) -> Int {
+  found.count(symptom => symptom.kind == :dead_air and includes(symptom.span, at))
 }
 
 // Whether `kept` covers each stretch of dead air in `heard` that's undeclared and long enough.
@@ -89,9 +105,10 @@ pub fn find(heard: [Symptom], silences: [Span], rate: Rate) -> List<Incident> {
   // No part of a declared silence is in an incident that's called dead air, or that lists any.
   claim every incident in result { respects(incident, silences) }
 
-  // A declaration hides nothing else, and nothing is made up.
+  // A declaration hides nothing else, and nothing is made up or reported twice.
   claim keeps_the_rest(heard, all_symptoms(result))
   claim keeps_dead_air(heard, all_symptoms(result), silences, 5 * rate)
+  claim adds_no_dead_air(heard, all_symptoms(result), 5 * rate)
 
   faults = without_declared(heard, silences, quiet.dead_air_seconds * rate)
   join(faults.sorted_by(symptom => symptom.span.start), silences, join_seconds * rate)
@@ -105,9 +122,13 @@ fn without_declared(heard: [Symptom], silences: [Span], min_length: Int) -> List
 
   claim keeps_the_rest(heard, result)
   claim keeps_dead_air(heard, result, silences, min_length)
+  claim adds_no_dead_air(heard, result, min_length)
 
   var faults = List<Symptom>()
-  for symptom in heard {
+  for at, symptom in heard {
+    invariant keeps_the_rest(heard[..at], faults)
+    invariant adds_no_dead_air(heard[..at], faults, min_length)
+
     if symptom.kind == :dead_air {
       faults.append(undeclared_parts(symptom.span, silences, min_length))
     } else {
@@ -120,6 +141,16 @@ fn without_declared(heard: [Symptom], silences: [Span], min_length: Int) -> List
 
 fn undeclared_parts(dead_air: Span, silences: [Span], min_length: Int) -> List<Symptom> {
   claim every part in result { part.kind == :dead_air and is_clear_of(part.span, silences) }
+  claim every part in result {
+    lies_within(part.span, dead_air)
+      and part.span.end - part.span.start >= min_length
+      and part.period is none
+  }
+
+  claim every at: Int {
+    dead_air_count(result, at) <= if includes(dead_air, at) { 1 } else { 0 }
+  }
+
   claim every stretch: Span {
     if lies_within(stretch, dead_air)
         and is_clear_of(stretch, silences)

@@ -33,6 +33,12 @@ test "only the undeclared part of a silence is dead air, if it's long enough" {
   expect outline(heard, [span(499, 2500)]) == [(:dead_air, 2500, 3000)]
 }
 
+test "declarations that overlap or repeat neither double the dead air nor add to it" {
+  silences = [span(1500, 2000), span(1000, 1600), span(1500, 2000), span(4000, 5000)]
+  expect find([symptom(:dead_air, 0, 3000)], silences, rate).map(found => found.symptoms)
+    == [[symptom(:dead_air, 0, 1000)], [symptom(:dead_air, 2000, 3000)]]
+}
+
 test "dead air isn't joined across a declared silence" {
   expect outline([symptom(:dead_air, 0, 2000)], [span(1000, 1100)])
     == [(:dead_air, 0, 1000), (:dead_air, 1100, 2000)]

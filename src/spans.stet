@@ -12,6 +12,10 @@ pub fn Span.hull(self, other: Span) -> Span {
   Span { start: min(@start, other.start), end: max(@end, other.end) }
 }
 
+pub spec fn includes(span: Span, at: Int) -> Bool { span.start <= at < span.end }
+
+pub spec fn count_at(found: [Span], at: Int) -> Int { found.count(span => includes(span, at)) }
+
 pub spec fn lies_within(inner: Span, outer: Span) -> Bool {
   outer.start <= inner.start and inner.end <= outer.end
 }
@@ -25,6 +29,9 @@ pub spec fn is_clear_of(span: Span, others: [Span]) -> Bool {
 pub fn Span.without(self, holes: [Span]) -> List<Span> {
   claim every piece in result { lies_within(piece, self) and is_clear_of(piece, holes) }
 
+  // No position is in two pieces.
+  claim every at: Int { count_at(result, at) <= 1 }
+
   // Nothing else is taken out, and what's left isn't cut up.
   claim every kept: Span {
     if lies_within(kept, self) and is_clear_of(kept, holes) {
@@ -33,11 +40,21 @@ pub fn Span.without(self, holes: [Span]) -> List<Span> {
   }
 
   var pieces: List<Span> = [self]
-  for hole in holes { pieces = pieces.flat_map(piece => piece.around(hole)) }
+  for hole in holes { pieces = all_around(pieces, hole) }
   pieces
 }
 
+fn all_around(pieces: [Span], hole: Span) -> List<Span> {
+  claim every at: Int { count_at(result, at) <= count_at(pieces, at) }
+
+  pieces.flat_map(piece => piece.around(hole))
+}
+
 fn Span.around(self, hole: Span) -> List<Span> {
+  claim every at: Int {
+    count_at(result, at) <= if includes(self, at) { 1 } else { 0 }
+  }
+
   var sides = List<Span>()
   if @start < hole.start {
     sides.push(Span { start: @start, end: min(@end, hole.start) })
