@@ -41,10 +41,11 @@ pub fn Incident.probable_kind(self) -> Kind {
 
 // An incident that has dead air never grows into a declared silence, whatever else goes on there.
 fn Incident.can_take(self, symptom: Symptom, silences: [Span], max_gap: Int) -> Bool {
+  if symptom.span.start - @span.end > max_gap { return false }
+
   joined = @span.hull(symptom.span)
   has_dead_air = symptom.kind == :dead_air or @has(:dead_air)
-  symptom.span.start - @span.end <= max_gap
-    and not (has_dead_air and silences.any(silence => silence.overlaps(joined)))
+  not (has_dead_air and silences.any(silence => silence.overlaps(joined)))
 }
 
 spec fn respects(incident: Incident, silences: [Span]) -> Bool {
@@ -171,19 +172,36 @@ fn join(faults: [Symptom], silences: [Span], max_gap: Int) -> List<Incident> {
   }
 
   // Each symptom is in exactly one incident.
-  claim all_symptoms(result) == faults
+  claim is_permutation(all_symptoms(result), faults)
   claim every incident in result { respects(incident, silences) }
 
   var incidents = List<Incident>()
   for at, symptom in faults {
-    invariant all_symptoms(incidents) == faults[..at]
+    invariant is_permutation(all_symptoms(incidents), faults[..at])
 
-    if incidents.last() is some(latest) and latest.can_take(symptom, silences, max_gap) {
-      incidents[incidents.size - 1].add(symptom)
+    // That needn't be the last one, which may be dead air that was kept out of a longer fault.
+    if incidents.find_last_where(one => one.can_take(symptom, silences, max_gap)) is some(index) {
+      spec before = incidents
+      incidents[index].add(symptom)
+      proof one_more_symptom(before, incidents, index, symptom)
     } else {
       incidents.push(Incident(symptom))
     }
   }
 
   incidents
+}
+
+proof fn one_more_symptom(before: [Incident], after: [Incident], index: Int, symptom: Symptom) {
+  require 0 <= index < before.size and after.size == before.size
+  require after == before.with_item_at(index, after[index])
+  require after[index].symptoms == before[index].symptoms + [symptom]
+  claim is_permutation(all_symptoms(after), all_symptoms(before) + [symptom])
+
+  spec left = before[..index]
+  spec right = before[index + 1..]
+  prove before == left + [before[index]] + right
+  prove after == left + [after[index]] + right
+  prove all_symptoms(before) == all_symptoms(left) + before[index].symptoms + all_symptoms(right)
+  prove all_symptoms(after) == all_symptoms(left) + after[index].symptoms + all_symptoms(right)
 }

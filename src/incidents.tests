@@ -46,6 +46,12 @@ test "dead air isn't joined across a declared silence" {
     == [(:dead_air, 0, 1000), (:clipping, 1050, 1060)]
 }
 
+test "a symptom joins a fault that has run on through a declared silence" {
+  // A faint stuck buffer is dead air too, and it ends with a pop.
+  heard = [symptom(:stuck, 0, 3000), symptom(:dead_air, 0, 3000), symptom(:clipping, 3000, 3010)]
+  expect outline(heard, [span(1000, 3000)]) == [(:stuck, 0, 3010), (:dead_air, 0, 1000)]
+}
+
 test "a declared silence excuses nothing else" {
   expect outline([symptom(:stuck, 100, 400)], [span(0, 3000)]) == [(:stuck, 100, 400)]
 }
