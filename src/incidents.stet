@@ -26,13 +26,28 @@ fn Incident.add(edit self, symptom: Symptom) {
 fn Incident.has(self, kind: Kind) -> Bool { @symptoms.any(symptom => symptom.kind == kind) }
 
 fn Incident.time_of(self, kind: Kind) -> Int {
+  claim result == total_time(@symptoms, kind)
+
   @symptoms.sum(symptom => if symptom.kind == kind { symptom.span.length() } else { 0 })
+}
+
+spec fn total_time(found: [Symptom], kind: Kind) -> Int {
+  found.sum(symptom => if symptom.kind == kind { symptom.span.end - symptom.span.start } else { 0 })
+}
+
+spec fn is_major(found: [Symptom], kind: Kind) -> Bool {
+  (any symptom in found { symptom.kind == kind })
+    and every other: Kind { 2 * total_time(found, kind) >= total_time(found, other) }
 }
 
 // The most serious kind that lasts at least half as long as any other. So a stuck buffer explains
 // its own clipping, but a moment's stutter doesn't give its name to an hour of dead air.
 pub fn Incident.probable_kind(self) -> Kind {
   claim any symptom in @symptoms { symptom.kind == result }
+  claim is_major(@symptoms, result)
+  claim every kind: Kind {
+    if Int(kind) < Int(result) { not is_major(@symptoms, kind) }
+  }
 
   Kind.all.first_where(
     kind => @has(kind) and Kind.all.all(other => 2 * @time_of(kind) >= @time_of(other))
@@ -44,8 +59,8 @@ fn Incident.can_take(self, symptom: Symptom, silences: [Span], max_gap: Int) -> 
   if symptom.span.start - @span.end > max_gap { return false }
 
   joined = @span.hull(symptom.span)
-  has_dead_air = symptom.kind == :dead_air or @has(:dead_air)
-  not (has_dead_air and silences.any(silence => silence.overlaps(joined)))
+  is_dead_air = symptom.kind == :dead_air or @has(:dead_air)
+  not (is_dead_air and silences.any(silence => silence.overlaps(joined)))
 }
 
 spec fn respects(incident: Incident, silences: [Span]) -> Bool {
@@ -102,6 +117,35 @@ spec fn has_dead_air_over(found: [Symptom], stretch: Span) -> Bool {
   }
 }
 
+// Whether the incident never goes more than `max_gap` without a symptom.
+spec fn is_unbroken(incident: Incident, max_gap: Int) -> Bool {
+  every at in incident.span.start..incident.span.end {
+    any symptom in incident.symptoms { symptom.span.start <= at < symptom.span.end + max_gap }
+  }
+}
+
+// Whether the incidents are in order of their starts, and no two of them should have been one.
+spec fn are_apart(found: [Incident], silences: [Span], max_gap: Int) -> Bool {
+  every j in 0..found.size {
+    every i in 0..j {
+      found[i].span.start <= found[j].span.start
+        and (found[j].span.start - found[i].span.end > max_gap
+          or would_cover_silence(found[i], found[j], silences))
+    }
+  }
+}
+
+// Whether joining these would make an incident with both dead air and declared silence in it.
+spec fn would_cover_silence(first: Incident, second: Incident, silences: [Span]) -> Bool {
+  (has_dead_air(first) or has_dead_air(second)) and any silence in silences {
+    first.span.start < silence.end and silence.start < max(first.span.end, second.span.end)
+  }
+}
+
+spec fn has_dead_air(incident: Incident) -> Bool {
+  any symptom in incident.symptoms { symptom.kind == :dead_air }
+}
+
 pub fn find(heard: [Symptom], silences: [Span], rate: Rate) -> List<Incident> {
   // No part of a declared silence is in an incident that's called dead air, or that lists any.
   claim every incident in result { respects(incident, silences) }
@@ -110,6 +154,11 @@ pub fn find(heard: [Symptom], silences: [Span], rate: Rate) -> List<Incident> {
   claim keeps_the_rest(heard, all_symptoms(result))
   claim keeps_dead_air(heard, all_symptoms(result), silences, 5 * rate)
   claim adds_no_dead_air(heard, all_symptoms(result), 5 * rate)
+
+  // Symptoms within 5 s of each other are joined, unless a declared silence forbids it, and no
+  // others are.
+  claim are_apart(result, silences, 5 * rate)
+  claim every incident in result { is_unbroken(incident, 5 * rate) }
 
   faults = without_declared(heard, silences, quiet.dead_air_seconds * rate)
   join(faults.sorted_by(symptom => symptom.span.start), silences, join_seconds * rate)
@@ -171,13 +220,24 @@ fn join(faults: [Symptom], silences: [Span], max_gap: Int) -> List<Incident> {
     if symptom.kind == :dead_air { is_clear_of(symptom.span, silences) }
   }
 
+  proved require max_gap >= 0 and every j in 0..faults.size {
+    every i in 0..j { faults[i].span.start <= faults[j].span.start }
+  }
+
   // Each symptom is in exactly one incident.
   claim is_permutation(all_symptoms(result), faults)
   claim every incident in result { respects(incident, silences) }
+  claim are_apart(result, silences, max_gap)
+  claim every incident in result { is_unbroken(incident, max_gap) }
 
   var incidents = List<Incident>()
   for at, symptom in faults {
     invariant is_permutation(all_symptoms(incidents), faults[..at])
+    invariant are_apart(incidents, silences, max_gap)
+    invariant every incident in incidents { is_unbroken(incident, max_gap) }
+    invariant every incident in incidents {
+      at > 0 and incident.span.start <= faults[at - 1].span.start
+    }
 
     // That needn't be the last one, which may be dead air that was kept out of a longer fault.
     if incidents.find_last_where(one => one.can_take(symptom, silences, max_gap)) is some(index) {

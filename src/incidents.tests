@@ -27,6 +27,15 @@ test "the probable kind is the most serious that's a large part of the incident"
   expect outline([symptom(:stuck, 0, 299), symptom(:dead_air, 299, 899)]) == [(:dead_air, 0, 899)]
 }
 
+test "of two kinds that last as long, the more serious names the incident" {
+  ranking: List<Kind> = [:stuck, :dead_air, :lost_left, :lost_right, :canceling, :clipping]
+  for at, serious in ranking {
+    for lesser in ranking[at + 1..] {
+      expect outline([symptom(lesser, 0, 600), symptom(serious, 0, 600)]) == [(serious, 0, 600)]
+    }
+  }
+}
+
 test "only the undeclared part of a silence is dead air, if it's long enough" {
   heard = [symptom(:dead_air, 0, 3000)]
   expect outline(heard, [span(0, 3000)]) == []
