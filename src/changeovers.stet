@@ -3,7 +3,7 @@ import ./incidents { Incident }
 import ./pcm { Rate }
 import ./schedule { Show }
 import ./spans { Span }
-import ./symptoms { Kind }
+import ./symptoms { Kind, Symptom }
 
 // A symptom is at a show change if it starts or ends this close to one.
 const reach_seconds = 60
@@ -17,43 +17,191 @@ pub data Group {
   elsewhere: Size,            // how many symptoms of this kind weren't at any change
 }
 
+spec fn is_rising(changes: [Int]) -> Bool {
+  every at in 1..changes.size { changes[at - 1] < changes[at] }
+}
+
+spec fn is_change(position: Int, shows: [Show]) -> Bool {
+  any show in shows { position == show.span.start or position == show.span.end }
+}
+
 // Each position where a show starts or ends, in the recording or within reach of it.
 pub fn positions(shows: [Show], length: Size, rate: Rate) -> List<Int> {
+  // A handover is one change, or a single fault there would seem to recur.
+  claim is_rising(result)
+  claim every change: Int {
+    result.has(change) == (-60 * rate <= change <= length + 60 * rate and is_change(change, shows))
+  }
+
   reach = reach_seconds * rate
   var changes = shows.flat_map(show => [show.span.start, show.span.end])
+  spec edges = changes
+  prove every change: Int { edges.has(change) == is_change(change, shows) }
+  changes.sort()
+  prove every change: Int { changes.has(change) == edges.has(change) }
   changes.dedup()
+  prove every change: Int { changes.has(change) == edges.has(change) }
   changes.filter(change => -reach <= change <= length + reach)
+}
+
+spec fn is_near(position: Int, change: Int, reach: Int) -> Bool {
+  change - reach <= position <= change + reach
+}
+
+// Whether `change` is the nearest within reach, or the earlier of two that are as near.
+spec fn is_nearest(position: Int, change: Int, changes: [Int], reach: Int) -> Bool {
+  changes.has(change) and is_near(position, change, reach) and every other in changes {
+    (change - position).abs() < (other - position).abs()
+      or ((change - position).abs() == (other - position).abs() and change <= other)
+  }
+}
+
+spec fn is_near_any(position: Int, changes: [Int], reach: Int) -> Bool {
+  any change in changes { is_near(position, change, reach) }
+}
+
+// A symptom counts for the change where it starts, or failing that, the one where it ends.
+spec fn counts_for(span: Span, change: Int, changes: [Int], reach: Int) -> Bool {
+  position = if is_near_any(span.start, changes, reach) { span.start } else { span.end }
+  is_nearest(position, change, changes, reach)
+}
+
+spec fn is_elsewhere(span: Span, changes: [Int], reach: Int) -> Bool {
+  not is_near_any(span.start, changes, reach) and not is_near_any(span.end, changes, reach)
+}
+
+spec fn has_fault_at(
+  faults: [Symptom],
+  kind: Kind,
+  change: Int,
+  changes: [Int],
+  reach: Int,
+) -> Bool {
+  any fault in faults {
+    fault.kind == kind and counts_for(fault.span, change, changes, reach)
+  }
+}
+
+spec fn comes_up_at(
+  found: [Incident],
+  kind: Kind,
+  change: Int,
+  changes: [Int],
+  reach: Int,
+) -> Bool {
+  any incident in found {
+    has_fault_at(incident.symptoms, kind, change, changes, reach)
+  }
+}
+
+spec fn recurs(found: [Incident], kind: Kind, changes: [Int], reach: Int) -> Bool {
+  changes.count(change => comes_up_at(found, kind, change, changes, reach)) >= 2
+}
+
+// Whether the group has just the changes at which its kind came up, each with just the incidents
+// that had it there, and counts the rest.
+spec fn is_exact(group: Group, found: [Incident], changes: [Int], reach: Int) -> Bool {
+  group.occasions.map(occasion => occasion.change)
+      == changes.filter(change => comes_up_at(found, group.kind, change, changes, reach))
+    and (every occasion in group.occasions {
+      every index: Size {
+        occasion.incidents.has(index)
+          == (index < found.size
+            and has_fault_at(found[index].symptoms, group.kind, occasion.change, changes, reach))
+      }
+    })
+    and group.elsewhere
+      == found.sum(incident => count_elsewhere(incident.symptoms, group.kind, changes, reach))
+}
+
+spec fn count_elsewhere(faults: [Symptom], kind: Kind, changes: [Int], reach: Int) -> Int {
+  faults.count(fault => fault.kind == kind and is_elsewhere(fault.span, changes, reach))
 }
 
 // This goes by symptoms, so that a long incident can't hide the dead air at each handover in it.
 pub fn recurring(found: [Incident], changes: [Int], rate: Rate) -> List<Group> {
-  Kind.all
-    .map(kind => group(kind, found, changes, reach_seconds * rate))
-    .filter(candidate => candidate.occasions.size >= 2)
+  proved require is_rising(changes)
+
+  // A kind has one group if it came up at two changes, and otherwise none.
+  claim every kind: Kind {
+    result.count(listed => listed.kind == kind) == Int(recurs(found, kind, changes, 60 * rate))
+  }
+
+  claim every listed in result { is_exact(listed, found, changes, 60 * rate) }
+
+  var groups = List<Group>()
+  for at, kind in Kind.all {
+    invariant every listed in groups { is_exact(listed, found, changes, 60 * rate) }
+    invariant every one: Kind {
+      groups.count(listed => listed.kind == one)
+        == Int(Int(one) < at and recurs(found, one, changes, 60 * rate))
+    }
+
+    candidate = group(kind, found, changes, reach_seconds * rate)
+    if candidate.occasions.size >= 2 { groups.push(candidate) }
+  }
+
+  groups
 }
 
 fn group(kind: Kind, found: [Incident], changes: [Int], reach: Int) -> Group {
-  var by_change = Map<Int, List<Size>>(), elsewhere = 0
-  for index, incident in found {
-    for symptom in incident.symptoms.filter(one => one.kind == kind) {
-      if change_at(symptom.span, changes, reach) is some(change) {
-        by_change.get_or_insert(change, []).push_unique(index)
-      } else {
-        elsewhere += 1
-      }
-    }
+  claim result.kind == kind and is_exact(result, found, changes, reach)
+  claim result.occasions.size
+    == changes.count(change => comes_up_at(found, kind, change, changes, reach))
+
+  placed = found.map(incident => places(incident.symptoms, kind, changes, reach))
+  prove every change: Int {
+    comes_up_at(found, kind, change, changes, reach) == any one in placed { one.has(change) }
   }
 
-  occasions = by_change.map((change, indexes) => Occasion { change, incidents: indexes })
-  Group { kind, occasions: occasions.sorted_by(occasion => occasion.change), elsewhere }
+  occasions = changes
+    .filter(change => placed.any(one => one.has(change)))
+    .map(change => Occasion { change, incidents: indexes_with(change, placed) })
+  Group { kind, occasions, elsewhere: placed.sum(one => one.count(place => place is none)) }
+}
+
+// The change that each symptom of this kind counts for, if any.
+fn places(faults: [Symptom], kind: Kind, changes: [Int], reach: Int) -> List<Int?> {
+  claim every change: Int {
+    result.has(change) == has_fault_at(faults, kind, change, changes, reach)
+  }
+
+  claim result.count(place => place is none) == count_elsewhere(faults, kind, changes, reach)
+
+  faults.filter(fault => fault.kind == kind).map(fault => change_at(fault.span, changes, reach))
+}
+
+fn indexes_with(change: Int, placed: [List<Int?>]) -> List<Size> {
+  claim every index: Size {
+    result.has(index) == (index < placed.size and placed[index].has(change))
+  }
+
+  var indexes = List<Size>()
+  for index, one in placed {
+    if one.has(change) { indexes.push(index) }
+  }
+
+  indexes
 }
 
 // A symptom counts for one change at most, so that a single long fault doesn't seem to recur.
 fn change_at(span: Span, changes: [Int], reach: Int) -> Int? {
+  claim every change: Int {
+    (result == change) == counts_for(span, change, changes, reach)
+  }
+
+  claim (result is none) == is_elsewhere(span, changes, reach)
+
   nearest(span.start, changes, reach) else nearest(span.end, changes, reach)
 }
 
 fn nearest(position: Int, changes: [Int], reach: Int) -> Int? {
-  change = try changes.min_by(one => (one - position).abs())
+  claim every change: Int {
+    (result == change) == is_nearest(position, change, changes, reach)
+  }
+
+  claim (result is none) == not is_near_any(position, changes, reach)
+
+  change = try changes.min_by(one => ((one - position).abs(), one))
   if (change - position).abs() <= reach { change } else { none }
 }

@@ -41,3 +41,10 @@ test "faults at changes are found inside a longer incident" {
   expect groups(heard)
     == [Group { kind: :stuck, occasions: [at(1000, [0]), at(2000, [0])], elsewhere: 0 }]
 }
+
+test "a symptom between two close changes counts for the nearer, or else the earlier" {
+  changes = [1000 * rate, 1040 * rate]
+  heard = [symptom(:stuck, 1020, 1030), symptom(:stuck, 1036, 1037)]
+  expect recurring(incidents.find(heard, [], rate), changes, rate)
+    == [Group { kind: :stuck, occasions: [at(1000, [0]), at(1040, [1])], elsewhere: 0 }]
+}
