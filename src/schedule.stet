@@ -15,67 +15,128 @@ pub data BadSchedule { line: Int, problem: Text }
 
 const columns: List<Text> = ["start", "end", "kind", "title"]
 
-// Reads CSV, with the rows in any order.
-pub fn parse(text: Str, clock: Timeline) -> Schedule fails BadSchedule {
-  parse_rows(text, clock) catch csv.ParseError(e) {
-    fail BadSchedule { line: e.line, problem: "{e.kind.message()}" }
-  }
+// One row's cells, without the spaces around them. `kind` is in lower case.
+pub data Row { line: Int, start: Text, end: Text, kind: Text, title: Text }
+
+spec fn is_span_of(row: Row, span: Span, clock: Timeline) -> Bool {
+  clock.is_at(row.start, span.start) and clock.is_at(row.end, span.end)
 }
 
-fn parse_rows(text: Str, clock: Timeline) -> Schedule {
-  var rows = csv.named_reader(text, ',')
-  rows.rename_columns(name => name.trim().lower_ascii())
-  if not columns.all(name => rows.names.has(name)) {
-    fail BadSchedule { line: 1, problem: "the header has to name the columns {columns.join(",")}" }
+// Whether the silences are those of the rows, at the samples that their times fall on.
+pub spec fn has_silences_of(rows: [Row], silences: [Span], clock: Timeline) -> Bool {
+  (every row in rows {
+    if row.kind == "silence" {
+      any silence in silences { is_span_of(row, silence, clock) }
+    }
+  })
+    and every silence in silences {
+      any row in rows { row.kind == "silence" and is_span_of(row, silence, clock) }
+    }
+}
+
+spec fn is_show_of(row: Row, show: Show, clock: Timeline) -> Bool {
+  row.kind == "show" and show.title == row.title and is_span_of(row, show.span, clock)
+}
+
+pub spec fn has_shows_of(rows: [Row], shows: [Show], clock: Timeline) -> Bool {
+  (every row in rows {
+    if row.kind == "show" {
+      any show in shows { is_show_of(row, show, clock) }
+    }
+  })
+    and every show in shows {
+      any row in rows { is_show_of(row, show, clock) }
+    }
+}
+
+// Reads CSV, with the rows in any order.
+pub fn parse(text: Str, clock: Timeline) -> Schedule fails BadSchedule {
+  // Each row is a silence or a show of the result, at its own times, and there are no others.
+  // - Splitting the text into rows, and the zone library's calendar, are only tested.
+  claim if succeeds {
+    every row in rows_of(text) { row.kind == "silence" or row.kind == "show" }
   }
 
-  var shows = List<(Int, Show)>(), silences = List<Span>()
-  while rows.next() {
-    // A spreadsheet saves a blank row as a line of commas.
-    if rows.row.all(value => value.is_blank()) { continue }
+  claim if succeeds { has_silences_of(rows_of(text), result.silences, clock) }
+  claim if succeeds { has_shows_of(rows_of(text), result.shows, clock) }
 
-    span = row_span(rows, clock)
-    match cell(rows, "kind").lower_ascii() {
+  // The shows are in order of time, and never two at once.
+  claim if succeeds {
+    every at in 1..result.shows.size {
+      result.shows[at - 1].span.end <= result.shows[at].span.start
+    }
+  }
+
+  rows = rows_of(text)
+  var shows = List<(Int, Show)>(), silences = List<Span>()
+  for at, row in rows {
+    invariant has_silences_of(rows[..at], silences, clock)
+    invariant has_shows_of(rows[..at], shows.map(((_, show)) => show), clock)
+
+    span = row.span(clock)
+    match row.kind {
       "silence" => silences.push(span)
-      "show" => shows.push((rows.line, Show { title: row_title(rows), span }))
-      else => fail BadSchedule { line: rows.line, problem: "the kind has to be show or silence" }
+      "show" if row.title.is_empty() => fail row.mistake("a show needs a title")
+      "show" => shows.push((row.line, Show { title: row.title, span }))
+      else => fail row.mistake("the kind has to be show or silence")
     }
   }
 
   Schedule { shows: in_order(shows), silences }
 }
 
-fn cell(rows: csv.Reader, column: Str) -> Str {
-  (rows.get(column) else panic("the header has every column")).trim()
+pub fn rows_of(text: Str) -> List<Row> fails BadSchedule {
+  read_csv(text) catch csv.ParseError(e) {
+    fail BadSchedule { line: e.line, problem: "{e.kind.message()}" }
+  }
 }
 
-fn row_span(rows: csv.Reader, clock: Timeline) -> Span {
-  start = row_position(rows, "start", clock)
-  end = row_position(rows, "end", clock)
-  if end <= start {
-    fail BadSchedule { line: rows.line, problem: "the end isn't after the start" }
+fn read_csv(text: Str) -> List<Row> {
+  var reader = csv.named_reader(text, ',')
+  reader.rename_columns(name => name.trim().lower_ascii())
+  if not columns.all(name => reader.names.has(name)) {
+    fail BadSchedule { line: 1, problem: "the header has to name the columns {columns.join(",")}" }
   }
 
+  var rows = List<Row>()
+  while reader.next() {
+    // A spreadsheet saves a blank row as a line of commas.
+    if reader.row.all(value => value.is_blank()) { continue }
+
+    rows.push(Row {
+      line: reader.line,
+      start: cell(reader, "start"),
+      end: cell(reader, "end"),
+      kind: cell(reader, "kind").lower_ascii(),
+      title: cell(reader, "title"),
+    })
+  }
+
+  rows
+}
+
+fn cell(reader: csv.Reader, column: Str) -> Str {
+  (reader.get(column) else panic("the header has every column")).trim()
+}
+
+fn Row.mistake(self, problem: Str) -> BadSchedule { BadSchedule { line: @line, problem } }
+
+fn Row.span(self, clock: Timeline) -> Span {
+  claim if succeeds { is_span_of(self, result, clock) }
+
+  start = clock.position_of(@start) catch bad { fail @mistake("the start {bad.problem}") }
+  end = clock.position_of(@end) catch bad { fail @mistake("the end {bad.problem}") }
+  if end <= start { fail @mistake("the end isn't after the start") }
   Span { start, end }
-}
-
-fn row_position(rows: csv.Reader, column: Str, clock: Timeline) -> Int {
-  clock.position_of(cell(rows, column)) catch bad {
-    fail BadSchedule { line: rows.line, problem: "the {column} {bad.problem}" }
-  }
-}
-
-fn row_title(rows: csv.Reader) -> Text {
-  title = cell(rows, "title")
-  if title.is_empty() {
-    fail BadSchedule { line: rows.line, problem: "a show needs a title" }
-  }
-
-  title
 }
 
 // Sorts shows that come with their line numbers, and refuses any that overlap.
 fn in_order(take shows: List<(Int, Show)>) -> List<Show> {
+  claim if succeeds { is_permutation(result, (old shows).map(((_, show)) => show)) }
+  claim if succeeds {
+    every at in 1..result.size { result[at - 1].span.end <= result[at].span.start }
+  }
+
   shows.sort_by(((_, show)) => show.span.start)
   for at in 1..shows.size {
     (earlier_line, earlier) = shows[at - 1]

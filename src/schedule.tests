@@ -1,4 +1,6 @@
+import random
 import zone
+import ./pcm { Rate }
 
 fn read(text: Str) -> Schedule {
   parse(text, Timeline("2027-01-07 23:00", zone.Zone.new_utc(), 1000) catch _ {
@@ -66,4 +68,51 @@ test "a damaged schedule is read or refused, and never panics" (position: u16, b
   var bytes = copy sample.bytes
   bytes[Int(position) % bytes.size] = byte
   _ = read(bytes.utf8_lossy()) catch _ { return }
+}
+
+// A second of January 2027 in New York, which is five hours behind UTC.
+type Second = Int where 0 <= it < 20 * 86_400
+data Entry { start: Second, extra: u16, is_silence: Bool, in_utc: Bool, is_untidy: Bool }
+
+fn written(second: Int, in_utc: Bool) -> Text {
+  at = if in_utc { second + 5 * 3600 } else { second }
+  [day, hour, minute, rest] = [1 + at / 86_400, at / 3600 % 24, at / 60 % 60, at % 60].map(
+    part => part.zero_pad(2)
+  ) else panic("there are four")
+  "2027-01-{day} {hour}:{minute}:{rest}{if in_utc { "Z" } else { "" }}"
+}
+
+// This covers what the claims take on trust: the CSV reader and the calendar.
+test "every row is read at the right samples, however the file is laid out" (
+  entries: List<Entry>,
+  start: Second,
+  rate: Rate,
+  seed: u64,
+) {
+  var lines: List<List<Text>> = [["start", "end", "kind", "title", "notes"]]
+  var shows = List<Show>(), silences = List<Span>()
+  for at, entry in entries {
+    end = entry.start + 1 + entry.extra
+    span = Span { start: (entry.start - start) * rate, end: (end - start) * rate }
+    is_silence = entry.is_silence or shows.any(show => show.span.overlaps(span))
+    if is_silence { silences.push(span) } else { shows.push(Show { title: "A, {at}", span }) }
+
+    kind = if is_silence { "silence" } else { "show" }
+    if entry.is_untidy { lines.push(["", " ", "", "", ""]) }
+    lines.push([
+      written(entry.start, entry.in_utc),
+      written(end, not entry.in_utc),
+      if entry.is_untidy { " {kind.upper_ascii()} " } else { kind },
+      "\"A, {at}\"",
+      if entry.is_untidy { "\"two\nlines\"" } else { "" },
+    ])
+  }
+
+  var order = [0, 1, 2, 3, 4], rng = random.new(seed)
+  rng.shuffle(edit order)
+  (mark, ending) = each(("", "\n"), ("\u{feff}", "\r\n"))
+  text = mark + lines.map(cells => order.map(column => cells[column]).join(",")).join(ending)
+  new_york = zone.parse_posix("EST5EDT,M3.2.0,M11.1.0") else panic("that's a zone")
+  expect parse(text, Timeline(written(start, false), new_york, rate))
+    == Schedule { shows: shows.sorted_by(show => show.span.start), silences }
 }

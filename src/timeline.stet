@@ -9,9 +9,18 @@ pub table BadTime | problem: Str {
   skipped         | "never comes, as the clocks go forward"
 }
 
+// Whether the zone library reads `text` as just one moment, which is in this second since 1970.
+pub spec fn names_second(text: Str, local: Zone, second: Int) -> Bool {
+  zone.parse_iso8601(text) is some(parsed)
+    and parsed.moment_in(local) is :unique(moment)
+    and moment.seconds() == second
+}
+
 // Reads a local time, or one with a UTC offset, as seconds since 1970. Times are whole seconds so
 // that each falls exactly on a sample.
 fn parse_seconds(text: Str, local: Zone) -> Int {
+  claim if succeeds { names_second(text, local, result) }
+
   parsed = zone.parse_iso8601(text) else fail BadTime.malformed
   if parsed.local_time().time.ms != 0 or parsed.extra_nanos != 0 { fail BadTime.fractional }
   match parsed.moment_in(local) {
@@ -25,12 +34,23 @@ pub type Timeline { pub readonly rate: Rate, local: Zone, start_seconds: Int }
 
 // `start` is the time of the recording's first sample.
 pub fn Timeline.new(start: Str, take local: Zone, rate: Rate) -> Timeline {
+  claim if succeeds {
+    result.rate == rate and identical(result.local, local) and result.is_at(start, 0)
+  }
+
   start_seconds = parse_seconds(start, local)
   Timeline { rate, local, start_seconds }
 }
 
+// Whether `time` falls on the sample at `position`.
+pub spec fn Timeline.is_at(self, time: Str, position: Int) -> Bool {
+  position % @rate == 0 and names_second(time, @local, @start_seconds + position / @rate)
+}
+
 // This is negative for a time before the recording.
 pub fn Timeline.position_of(self, time: Str) -> Int {
+  claim if succeeds { @is_at(time, result) }
+
   (parse_seconds(time, @local) - @start_seconds) * @rate
 }
 
