@@ -60,13 +60,55 @@ fn Listener.new(rate: Rate) -> Listener {
   }
 }
 
-fn Listener.listen_to_all(edit self, frames: [Frame], window_size: Size) {
+// The findings in a whole recording, which is heard a window at a time from its first sample. No
+// chunk comes into this. It's none only if a detector would panic.
+pub spec fn findings_in(sound: [Frame], stray_bytes: Size, rate: Rate) -> Findings? {
+  listener = try listener_after(sound, rate)
+  listener.findings(stray_bytes)
+}
+
+spec fn listener_after(sound: [Frame], rate: Rate) -> Listener? {
+  decreases sound.size
+
+  if sound.size == 0 { return new_listener(rate) }
+  last = (sound.size - 1) / window_frames(rate) * window_frames(rate)
+  before = try listener_after(sound[..last], rate)
+  before.after(sound[last..])
+}
+
+spec fn window_frames(rate: Rate) -> Int { (rate + 9) / 10 }
+
+// These let a claim name what the real methods do.
+fn new_listener(rate: Rate) -> Listener? { Listener(rate) }
+
+fn Listener.after(self, window: [Frame]) -> Listener? {
+  var next = copy self
+  next.listen(window)
+  next
+}
+
+fn Listener.findings(self, stray_bytes: Size) -> Findings? { (copy self).finish(stray_bytes) }
+
+spec fn Listener.is_replayed(self, rate: Rate) -> Bool {
+  listener_after(@heard, rate) is some(replayed) and identical(replayed, self)
+}
+
+fn Listener.listen_to_all(edit self, frames: [Frame], rate: Rate) {
+  proved require @is_replayed(rate) and @heard.size % window_frames(rate) == 0
   claim @heard == old @heard + frames
+  claim @is_replayed(rate)
 
   var at = 0
   while at < frames.size {
-    window = frames[at..].first_items(window_size)
+    invariant @is_replayed(rate) and @heard == old @heard + frames[..at]
+    invariant at == frames.size or @heard.size % window_frames(rate) == 0
+
+    window = frames[at..].first_items(pcm.window_size(rate))
+    spec before = self
     @listen(window)
+    prove before.after(window) is some(next) and identical(next, self)
+    prove (@heard.size - 1) / window_frames(rate) * window_frames(rate) == before.heard.size
+    prove @heard[..before.heard.size] == before.heard and @heard[before.heard.size..] == window
     at += window.size
   }
 }
@@ -103,29 +145,32 @@ fn Listener.finish(take self, stray_bytes: Size) -> Findings {
 }
 
 pub type Scanner {
+  pub readonly rate: Rate,
   cutter: pcm.Cutter,
   listener: Listener,
   pub readonly input: ProofOnly<List<u8>> = proof_only([]),
 }
   // The listener has heard the input's samples in order, apart from those that are pending.
-  claim @cutter.window_bytes % pcm.frame_bytes == 0
+  claim @cutter.window_bytes == pcm.frame_bytes * window_frames(@rate)
   claim @input.size == pcm.frame_bytes * @listener.heard.size + @cutter.pending.size
   claim @input[pcm.frame_bytes * @listener.heard.size..] == @cutter.pending
   claim pcm.begins_with(@input, @listener.heard)
+  // It has heard only whole windows, and nothing but those has shaped it.
+  claim @listener.heard.size % window_frames(@rate) == 0 and @listener.is_replayed(@rate)
 
 pub fn Scanner.new(rate: Rate) -> Scanner {
-  claim result.input == []
+  claim result.input == [] and result.rate == rate
 
-  Scanner { cutter: pcm.Cutter(pcm.window_size(rate)), listener: Listener(rate) }
+  Scanner { rate, cutter: pcm.Cutter(pcm.window_size(rate)), listener: Listener(rate) }
 }
 
 // Takes the next bytes of the recording, which may end anywhere.
 pub fn Scanner.add(edit self, chunk: [u8]) {
-  claim @input == old @input + chunk
+  claim @input == old @input + chunk and @rate == old @rate
 
   @input = proof_only(@input + chunk)
   frames = pcm.decode(@cutter.add(chunk))
-  @listener.listen_to_all(frames, @cutter.window_bytes / pcm.frame_bytes)
+  @listener.listen_to_all(frames, @rate)
 }
 
 pub fn Scanner.finish(take self) -> Findings {
@@ -134,8 +179,15 @@ pub fn Scanner.finish(take self) -> Findings {
     if pcm.encodes(old @input, sound) { are_stuck_in(sound, result.symptoms) }
   }
 
-  Scanner { cutter, listener, .. } = take self
+  // The findings depend on the input's bytes and the rate, and so not on the chunks.
+  claim every sound: List<Frame> {
+    if pcm.encodes(old @input, sound) {
+      findings_in(sound, (old @input).size % 4, old @rate) == result
+    }
+  }
+
+  Scanner { rate, cutter, listener, .. } = take self
   var last = listener
-  last.listen_to_all(pcm.decode(cutter.pending), cutter.window_bytes / pcm.frame_bytes)
+  last.listen_to_all(pcm.decode(cutter.pending), rate)
   last.finish(cutter.pending.size % pcm.frame_bytes)
 }
