@@ -63,7 +63,8 @@ fn Incident.can_take(self, symptom: Symptom, silences: [Span], max_gap: Int) -> 
   not (is_dead_air and silences.any(silence => silence.overlaps(joined)))
 }
 
-spec fn respects(incident: Incident, silences: [Span]) -> Bool {
+// Whether the incident is clear of every silence, if it has any dead air.
+pub spec fn respects(incident: Incident, silences: [Span]) -> Bool {
   every symptom in incident.symptoms {
     if symptom.kind == :dead_air { is_clear_of(incident.span, silences) }
   }

@@ -45,17 +45,64 @@ fn read_schedule(path: Path, clock: Timeline) -> Schedule {
 }
 
 fn scan(path: Path?, rate: pcm.Rate) -> Findings {
+  claim never uses files except [files.read]
+
+  // The whole recording is scanned, and the sizes of the reads make no difference.
+  claim if succeeds {
+    any io.reader_or_stdin(from) returned opened {
+      from == path and every contents: List<u8> {
+        if io.holds(opened.name, contents) { scanner.is_scan_of(result, contents, rate) }
+      }
+    }
+  }
+
   var input = io.reader_or_stdin(path), listener = Scanner(rate)
+  spec name = input.name
   _ = input.fill(pcm.signature_bytes)
   if pcm.file_format(input.buffered()) is some(format) {
     fail refusal("the recording is in {format} format: decode it to raw samples first")
   }
 
-  while input.next() is some(chunk) { listener.add(chunk) }
+  while input.fill(1) > 0 {
+    invariant input.name == name and input.end == system.no_limit and listener.rate == rate
+    invariant every contents: List<u8> {
+      if io.holds(input.name, contents) {
+        input.position() <= contents.size and listener.input == contents[..input.position()]
+      }
+    }
+
+    listener.add(input.buffered())
+    input.skip(input.buffered().size)
+  }
+
   listener.finish()
 }
 
 fn run(options: Options) -> u8 {
+  // The report is of the scan's own findings, at the rate that was asked for.
+  claim before report.write(findings, found, plan, clock) {
+    clock.rate == options.rate
+      and clock.is_at(options.start, 0)
+      and (any scan(path, rate) returned heard {
+        path == options.recording.path() and rate == options.rate and heard == findings
+      })
+      and found == incidents.find(findings.symptoms, plan.silences, options.rate)
+  }
+
+  // Its shows are the schedule file's, and it calls none of that file's silences dead air.
+  claim before report.write(_, found, plan, clock) {
+    (any io.read_text(path, _) returned text {
+      path == options.schedule.path() and schedule.is_schedule_in(text, plan, clock)
+    }) and every incident in found { incidents.respects(incident, plan.silences) }
+  }
+
+  // Nothing is printed but that report.
+  claim before io.write_stdout(printed) {
+    last report.write returned text and printed == text.bytes
+  }
+
+  claim never uses Stdout except [io.write_stdout]
+
   // The schedule is read first, so that a mistake in it doesn't waste a long scan.
   clock = local_timeline(options)
   plan = read_schedule(options.schedule.path(), clock)

@@ -1,4 +1,5 @@
 // These tests run the real main on a simulated machine.
+import tasks
 import server/scenarios { CommandResult, run_command, start_command }
 import ./sounds { encode, inverted, looped, music, silence }
 
@@ -103,5 +104,27 @@ test "a report that can't be written isn't a success" with scenarios {
     process = start_command("good.raw plan.csv {settings}")
     process.close_output()
     expect process.wait_for_exit(1m) == 3
+  })
+}
+
+// Gives the command time to read each piece before the next one comes.
+fn check_in_pieces(input: [u8], size: Size) -> CommandResult {
+  process = start_command("- plan.csv {settings}")
+  for piece in input.chunks(size) {
+    process.type_bytes(piece)
+    _ = tasks.sleep(1ms)
+  }
+
+  process.close_input()
+  exit_code = process.wait_for_exit(1m) else panic("it ends with its input")
+  CommandResult { exit_code, stdout: process.stdout(), stderr: process.stderr() }
+}
+
+test "a slow pipe gives the same answer as a fast one" with scenarios {
+  night = encode(music(123) + looped(music(77), 1500) + silence(5200)) + [7]
+  with_tool(() => {
+    expect check_input(night).stdout.contains("stuck buffer of 77 samples")
+    expect check_in_pieces(night, each(99, 401)) == check_input(night)
+    expect check_in_pieces("RIFF", 1) == check_input("RIFF")
   })
 }

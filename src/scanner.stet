@@ -41,6 +41,7 @@ type Listener {
   long_blocks: repeats.Finder,
   heard: ProofOnly<List<Frame>> = proof_only([]),
 }
+  claim @position == @heard.size
   claim @short_blocks.heard == @heard
     and @medium_blocks.heard == @heard
     and @long_blocks.heard == @heard
@@ -62,7 +63,7 @@ fn Listener.new(rate: Rate) -> Listener {
 
 // The findings in a whole recording, which is heard a window at a time from its first sample. No
 // chunk comes into this. It's none only if a detector would panic.
-pub spec fn findings_in(sound: [Frame], stray_bytes: Size, rate: Rate) -> Findings? {
+spec fn findings_in(sound: [Frame], stray_bytes: Size, rate: Rate) -> Findings? {
   listener = try listener_after(sound, rate)
   listener.findings(stray_bytes)
 }
@@ -173,18 +174,21 @@ pub fn Scanner.add(edit self, chunk: [u8]) {
   @listener.listen_to_all(frames, @rate)
 }
 
-pub fn Scanner.finish(take self) -> Findings {
-  // Whatever the chunks were, a stuck buffer is reported only where the input's samples have one.
-  claim every sound: List<Frame> {
-    if pcm.encodes(old @input, sound) { are_stuck_in(sound, result.symptoms) }
-  }
-
-  // The findings depend on the input's bytes and the rate, and so not on the chunks.
-  claim every sound: List<Frame> {
-    if pcm.encodes(old @input, sound) {
-      findings_in(sound, (old @input).size % 4, old @rate) == result
+// Whether the findings are those that follow from the input's bytes and the rate alone, and have a
+// stuck buffer only where the input's samples do.
+pub spec fn is_scan_of(findings: Findings, input: [u8], rate: Rate) -> Bool {
+  findings.length == input.size / 4
+    and findings.stray_bytes == input.size % 4
+    and every sound: List<Frame> {
+      if pcm.encodes(input, sound) {
+        findings_in(sound, input.size % 4, rate) == findings
+          and are_stuck_in(sound, findings.symptoms)
+      }
     }
-  }
+}
+
+pub fn Scanner.finish(take self) -> Findings {
+  claim is_scan_of(result, old @input, old @rate)
 
   Scanner { rate, cutter, listener, .. } = take self
   var last = listener

@@ -16,14 +16,14 @@ pub data BadSchedule { line: Int, problem: Text }
 const columns: List<Text> = ["start", "end", "kind", "title"]
 
 // One row's cells, without the spaces around them. `kind` is in lower case.
-pub data Row { line: Int, start: Text, end: Text, kind: Text, title: Text }
+data Row { line: Int, start: Text, end: Text, kind: Text, title: Text }
 
 spec fn is_span_of(row: Row, span: Span, clock: Timeline) -> Bool {
   clock.is_at(row.start, span.start) and clock.is_at(row.end, span.end)
 }
 
 // Whether the silences are those of the rows, at the samples that their times fall on.
-pub spec fn has_silences_of(rows: [Row], silences: [Span], clock: Timeline) -> Bool {
+spec fn has_silences_of(rows: [Row], silences: [Span], clock: Timeline) -> Bool {
   (every row in rows {
     if row.kind == "silence" {
       any silence in silences { is_span_of(row, silence, clock) }
@@ -38,7 +38,7 @@ spec fn is_show_of(row: Row, show: Show, clock: Timeline) -> Bool {
   row.kind == "show" and show.title == row.title and is_span_of(row, show.span, clock)
 }
 
-pub spec fn has_shows_of(rows: [Row], shows: [Show], clock: Timeline) -> Bool {
+spec fn has_shows_of(rows: [Row], shows: [Show], clock: Timeline) -> Bool {
   (every row in rows {
     if row.kind == "show" {
       any show in shows { is_show_of(row, show, clock) }
@@ -49,16 +49,18 @@ pub spec fn has_shows_of(rows: [Row], shows: [Show], clock: Timeline) -> Bool {
     }
 }
 
+// Whether each row is a silence or a show of `plan`, at its own times, and `plan` has no others.
+pub spec fn is_schedule_in(text: Str, plan: Schedule, clock: Timeline) -> Bool {
+  rows_of(text) returns rows
+    and (every row in rows { row.kind == "silence" or row.kind == "show" })
+    and has_silences_of(rows, plan.silences, clock)
+    and has_shows_of(rows, plan.shows, clock)
+}
+
 // Reads CSV, with the rows in any order.
 pub fn parse(text: Str, clock: Timeline) -> Schedule fails BadSchedule {
-  // Each row is a silence or a show of the result, at its own times, and there are no others.
-  // - Splitting the text into rows, and the zone library's calendar, are only tested.
-  claim if succeeds {
-    every row in rows_of(text) { row.kind == "silence" or row.kind == "show" }
-  }
-
-  claim if succeeds { has_silences_of(rows_of(text), result.silences, clock) }
-  claim if succeeds { has_shows_of(rows_of(text), result.shows, clock) }
+  // Splitting the text into rows, and the zone library's calendar, are only tested.
+  claim if succeeds { is_schedule_in(text, result, clock) }
 
   // The shows are in order of time, and never two at once.
   claim if succeeds {
@@ -85,7 +87,7 @@ pub fn parse(text: Str, clock: Timeline) -> Schedule fails BadSchedule {
   Schedule { shows: in_order(shows), silences }
 }
 
-pub fn rows_of(text: Str) -> List<Row> fails BadSchedule {
+fn rows_of(text: Str) -> List<Row> fails BadSchedule {
   read_csv(text) catch csv.ParseError(e) {
     fail BadSchedule { line: e.line, problem: "{e.kind.message()}" }
   }
