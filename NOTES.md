@@ -7,6 +7,8 @@
   silences, each with a start and an end.
 - **How quiet, and for how long?** The spec gives no thresholds. Ours are guesses that haven't been
   tried on a real station's output.
+- **Is a short spell of loud hiss a lost input?** Under 30 s of steady sound between -50 and -40 dBFS
+  could be a held note, so we list it as a quiet passage, and it doesn't change the exit code.
 - **Is a deliberate exact loop a fault?** A digital test tone, or a bar that's looped bit for bit,
   can't be told from a stuck buffer, so it's reported as one.
 - **Is one lost channel a "lost input"?** We take it to be, and report it as a kind of its own.
@@ -16,15 +18,22 @@
 2. An incident starts and ends on whole sample positions, which are the same however the input
    arrives in chunks.
 3. Silence that the schedule declares is never called dead air.
-4. A quiet passage isn't called a lost input, and a lost input isn't passed off as a quiet passage.
+4. Undeclared sound is dead air exactly where it holds steady for 5 s from a start below -50 dBFS,
+   or for 30 s from a start below -40 dBFS. Any other 10 s below -40 dBFS is a quiet passage, and
+   no sample is both. So 5 s below -70 dBFS is always dead air, but steady hiss between -50 and
+   -40 dBFS is a quiet passage until it has lasted 30 s. All of this is counted in whole windows
+   of a tenth of a second.
 5. No symptom gets lost when symptoms are joined: each is in exactly one incident.
 6. An incident is blamed only on the shows that were on while it lasted.
 
 ## Other rules
 - A block is silent if neither channel spans 64 sample values. So a constant offset is dead air.
-- Anything below -70 dBFS is silence, even if it's music. Hum above -40 dBFS is never dead air.
+- Anything below -70 dBFS is silence, even if it's music. Hum that stays above -40 dBFS is never
+  dead air.
 - A held, unchanging note that's quiet enough can't be told from hum, and is called dead air.
-- Ticks in up to 8% of a lost input's windows don't hide it.
+- A stretch is steady if its last window is within 10 dB of its first, and 92% of its windows are
+  like the first in level and texture. The rest, such as ticks, count as dead air however loud
+  they are. Windows below -70 dBFS are all alike.
 - Clipping that happened upstream, and was then turned down, isn't found.
 - Clipping, canceling and a lost channel carry on across pauses of up to 2 s. Canceling is ignored
   below -50 dBFS.

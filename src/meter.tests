@@ -21,3 +21,10 @@ test "channels cancel when a single speaker loses 6 dB" {
   expect Reading { left: 4e6, right: 4e6, mono: 1e6 }.is_canceling()
   expect not Reading { left: 4e6, right: 4e6, mono: 1.01e6 }.is_canceling()
 }
+
+// The claims about dead air take their thresholds from this.
+test "a level in dBFS is relative to a full-scale square wave" {
+  square = [Frame { left: 32767, right: 0 }, Frame { left: -32768, right: 0 }]
+  expect (measure(square).loudness() / power_at(0.0) - 1.0).abs() < 0.0001
+  expect (power_at(-40.0) / power_at(0.0) - 0.0001).abs() < 1e-12
+}

@@ -2,12 +2,13 @@
 // a lost input leaves nothing, or a hiss or a hum that holds steady.
 import ./meter
 import ./pcm { Frame, Rate }
-import ./spans { Bursts, Span }
+import ./spans { Span, are_separate, is_covered, lies_within }
 import ./texture { Texture }
 
 pub const dead_air_seconds = 5
 pub const passage_seconds = 10
 
+const faint = meter.power_at(-50.0)
 const quiet = meter.power_at(-40.0)
 
 // All sounds below this count as the same, since none of them can be heard.
@@ -37,7 +38,7 @@ type Rule { ceiling: F64, seconds: Int }
 
 // A louder sound is likelier to be a held note, so it has to last longer.
 const rules: List<Rule> = [
-  Rule { ceiling: meter.power_at(-50.0), seconds: dead_air_seconds },
+  Rule { ceiling: faint, seconds: dead_air_seconds },
   Rule { ceiling: quiet, seconds: 30 },
 ]
 
@@ -51,11 +52,14 @@ fn Rule.is_met_by(self, sounds: [Sound]) -> Bool {
 
 // The sound of each window so far.
 pub type Levels { window: pcm.WindowSize, length: Size = 0, sounds: List<Sound> = [] }
+  claim (@sounds.size - 1) * @window < @length <= @sounds.size * @window
 
 pub fn Levels.new(rate: Rate) -> Levels { Levels { window: pcm.window_size(rate) } }
 
-// Only the last window may be short.
 pub fn Levels.add(edit self, frames: [Frame], reading: meter.Reading) {
+  // Only the last window may be short.
+  require 1 <= frames.size <= @window and @length == @sounds.size * @window
+
   power = reading.loudness()
   @sounds.push(Sound {
     power,
@@ -71,27 +75,146 @@ pub fn Levels.add(edit self, frames: [Frame], reading: meter.Reading) {
 
 pub data Stretches { lost: List<Span>, quiet: List<Span> }
 
+// Whether the `count` windows from `start` begin below `ceiling`, end as loud as they begin, and
+// are all like the first but for 8 in 100.
+spec fn is_steady(sounds: [Sound], start: Int, count: Int, ceiling: F64) -> Bool {
+  0 <= start
+    and count >= 1
+    and start + count <= sounds.size
+    and sounds[start].power < ceiling
+    and sounds[start + count - 1].is_as_loud_as(sounds[start])
+    and 100 * sounds[start..start + count].count(sound => not sound.is_like(sounds[start]))
+      <= 8 * count
+}
+
+// Whether the window is in a steady 5 s that starts below -50 dBFS, or 30 s that starts below -40.
+spec fn is_dead(sounds: [Sound], at: Int) -> Bool {
+  is_in_steady(sounds, at, 50, faint) or is_in_steady(sounds, at, 300, quiet)
+}
+
+spec fn is_in_steady(sounds: [Sound], at: Int, count: Int, ceiling: F64) -> Bool {
+  any start in at + 1 - count..at + 1 { is_steady(sounds, start, count, ceiling) }
+}
+
+spec fn is_soft(sounds: [Sound], at: Int) -> Bool {
+  0 <= at < sounds.size and sounds[at].power < quiet and not is_dead(sounds, at)
+}
+
+spec fn Levels.is_passage(self, span: Span) -> Bool {
+  0 <= span.start
+    and span.end <= @length
+    and span.end - span.start >= 100 * @window
+    and every position in span.start..span.end { is_soft(@sounds, position / @window) }
+}
+
 pub fn Levels.stretches(self) -> Stretches {
-  is_lost = lost_windows(@sounds)
-  var lost = Bursts(max_gap: 0, min_marked: 1)
-  var passages = Bursts(max_gap: 0, min_marked: passage_seconds * pcm.windows_per_second * @window)
-  for at, sound in @sounds {
-    span = Span { start: at * @window, end: min((at + 1) * @window, @length) }
-    if is_lost[at] { lost.mark(span) } else if sound.power < quiet { passages.mark(span) }
+  // Dead air is just the samples of the steady stretches, each of them once.
+  claim every position: Int {
+    is_covered(position, result.lost)
+      == (0 <= position < @length and is_dead(@sounds, position / @window))
   }
 
-  Stretches { lost: lost.finish(), quiet: passages.finish() }
+  claim are_separate(result.lost)
+
+  // A quiet passage is 10 s or more below -40 dBFS with no dead air in it, and none is left out.
+  claim every passage in result.quiet { @is_passage(passage) }
+  claim every span: Span {
+    if @is_passage(span) {
+      any passage in result.quiet { lies_within(span, passage) }
+    }
+  }
+
+  // Nothing is called both.
+  claim every position: Int {
+    not (is_covered(position, result.lost) and is_covered(position, result.quiet))
+  }
+
+  // Five seconds that nobody can hear are dead air, whatever is in them or around them.
+  claim every start in 0..@sounds.size - 49 {
+    if every sound in @sounds[start..start + 50] { sound.power < inaudible } {
+      every position in start * @window..min((start + 50) * @window, @length) {
+        is_covered(position, result.lost)
+      }
+    }
+  } by {
+    silence_is_steady(@sounds)
+  }
+
+  // Sound that has stayed above -40 dBFS for half a minute is never dead air.
+  claim every position in 0..@length {
+    if is_covered(position, result.lost) {
+      any at in max(position / @window - 299, 0)..position / @window + 1 {
+        @sounds[at].power < quiet
+      }
+    }
+  }
+
+  is_lost = lost_windows(@sounds)
+  is_quiet = List.filled_by(@sounds.size, at => not is_lost[at] and @sounds[at].power < quiet)
+  min_length = passage_seconds * pcm.windows_per_second * @window
+  passages = @spans_of(is_quiet)
+  prove every span: Span {
+    if @is_passage(span) {
+      any passage in passages { lies_within(span, passage) }
+    }
+  } by {
+    spans.lies_in_one(span, passages)
+  }
+
+  Stretches {
+    lost: @spans_of(is_lost),
+    quiet: passages.filter(span => span.length() >= min_length),
+  }
+}
+
+// The samples of the windows whose flags are set.
+fn Levels.spans_of(self, flags: [Bool]) -> List<Span> {
+  require flags.size == @sounds.size
+  claim every position: Int {
+    is_covered(position, result) == (0 <= position < @length and flags[position / @window])
+  }
+
+  claim every span in result { 0 <= span.start and span.end <= @length }
+  claim are_separate(result)
+
+  spans.runs(flags)
+    .map(run => Span { start: run.start * @window, end: min(run.end * @window, @length) })
 }
 
 // For each window, whether it's part of some stretch that meets a rule.
 fn lost_windows(sounds: [Sound]) -> List<Bool> {
+  claim result.size == sounds.size
+  claim every at in 0..sounds.size { result[at] == is_dead(sounds, at) }
+
   var is_lost = List.filled(sounds.size, false)
-  for rule in rules {
-    count = rule.seconds * pcm.windows_per_second
-    for end in count..=sounds.size {
-      if rule.is_met_by(sounds[end - count..end]) { is_lost[end - count..end].fill(true) }
-    }
+  for rule in rules { rule.mark(sounds, edit is_lost) }
+  is_lost
+}
+
+fn Rule.mark(self, sounds: [Sound], edit is_lost: [Bool]) {
+  require is_lost.size == sounds.size and @seconds >= 1
+  claim every at in 0..sounds.size {
+    is_lost[at] == ((old is_lost)[at] or is_in_steady(sounds, at, 10 * @seconds, @ceiling))
   }
 
-  is_lost
+  count = @seconds * pcm.windows_per_second
+  for start in 0..sounds.size + 1 - count {
+    invariant every at in 0..sounds.size {
+      is_lost[at]
+        == ((old is_lost)[at] or any first in at + 1 - count..min(at + 1, start) {
+          is_steady(sounds, first, count, @ceiling)
+        })
+    }
+
+    prove @is_met_by(sounds[start..start + count]) == is_steady(sounds, start, count, @ceiling)
+    if @is_met_by(sounds[start..start + count]) { is_lost[start..start + count].fill(true) }
+  }
+}
+
+proof fn silence_is_steady(sounds: [Sound]) {
+  claim every start in 0..sounds.size - 49 {
+    if every sound in sounds[start..start + 50] { sound.power < inaudible } {
+      is_steady(sounds, start, 50, faint)
+    }
+  }
 }

@@ -1,7 +1,7 @@
 import math { tau }
 import random
 import ./pcm { Frame }
-import ./sounds { hiss, music, shaped_noise, silence }
+import ./sounds { hiss, looped, music, shaped_noise, silence }
 
 // The stretches of a sound that has a second of music on each side.
 fn amid_music(sound: [Frame]) -> Stretches {
@@ -17,6 +17,10 @@ fn only_lost(start: Int, end: Int) -> Stretches {
 
 fn only_quiet(start: Int, end: Int) -> Stretches {
   Stretches { lost: [], quiet: [Span { start, end }] }
+}
+
+fn square_wave(length: Size, peak: i16) -> List<Frame> {
+  looped([Frame { left: peak, right: 0 }, Frame { left: -peak, right: 0 }], length)
 }
 
 const nothing = Stretches { lost: [], quiet: [] }
@@ -43,6 +47,17 @@ test "hiss is a lost input, and music at the same level is a quiet passage" (see
 test "louder hiss has to last half a minute" {
   expect amid_music(hiss(29_900, -45.0)) == only_quiet(1000, 30_900)
   expect amid_music(hiss(30_000, -45.0)) == only_lost(1000, 31_000)
+}
+
+test "the levels that divide the kinds are -40, -50 and -70 dBFS" {
+  // A square wave has exactly the same level in each window.
+  expect amid_music(square_wave(30_000, 328)) == nothing
+  expect amid_music(square_wave(30_000, 327)) == only_lost(1000, 31_000)
+  expect amid_music(square_wave(10_000, 104)) == only_quiet(1000, 11_000)
+  expect amid_music(square_wave(9900, 104)) == nothing
+  expect amid_music(square_wave(10_000, 103)) == only_lost(1000, 11_000)
+  expect amid_music(looped(silence(100) + square_wave(100, 11), 10_000)) == only_quiet(1000, 11_000)
+  expect amid_music(looped(silence(100) + square_wave(100, 10), 10_000)) == only_lost(1000, 11_000)
 }
 
 test "steady sound at an ordinary level is neither" {

@@ -64,6 +64,42 @@ fn Span.around(self, hole: Span) -> List<Span> {
   sides
 }
 
+// Each longest stretch of flags that are set.
+pub fn runs(flags: [Bool]) -> List<Span> {
+  claim are_runs_of(flags, result)
+
+  var found = List<Span>()
+  for at, is_set in flags {
+    invariant are_runs_of(flags[..at], found)
+
+    if not is_set { continue }
+    if found.last() is some(run) and run.end == at {
+      found[found.size - 1] = Span { start: run.start, end: at + 1 }
+    } else {
+      found.push(Span { start: at, end: at + 1 })
+    }
+  }
+
+  found
+}
+
+pub spec fn are_runs_of(flags: [Bool], found: [Span]) -> Bool {
+  (every run in found { 0 <= run.start and run.end <= flags.size })
+    and (every at in 0..flags.size { flags[at] == is_covered(at, found) })
+    and are_separate(found)
+}
+
+pub spec fn is_covered(at: Int, found: [Span]) -> Bool {
+  any span in found { includes(span, at) }
+}
+
+// Whether the spans are in order, and neither overlap nor touch.
+pub spec fn are_separate(found: [Span]) -> Bool {
+  every j in 0..found.size {
+    every i in 0..j { found[i].end < found[j].start }
+  }
+}
+
 // Gathers marks that come close together, and keeps the bursts in which they add up to enough.
 pub type Bursts {
   max_gap: Int,
@@ -94,4 +130,16 @@ fn Bursts.close(edit self) {
 pub fn Bursts.finish(take self) -> List<Span> {
   @close()
   @found
+}
+
+pub proof fn lies_in_one(span: Span, found: [Span]) {
+  require are_separate(found) and every at in span.start..span.end { is_covered(at, found) }
+  claim any outer in found { lies_within(span, outer) }
+
+  prove is_covered(span.start, found)
+  prove every outer in found {
+    if includes(outer, span.start) {
+      not is_covered(outer.end, found) and lies_within(span, outer)
+    }
+  }
 }
