@@ -28,3 +28,19 @@ test "a level in dBFS is relative to a full-scale square wave" {
   expect (measure(square).loudness() / power_at(0.0) - 1.0).abs() < 0.0001
   expect (power_at(-40.0) / power_at(0.0) - 0.0001).abs() < 1e-12
 }
+
+fn levels(left: F64, right: F64) -> Reading {
+  Reading { left: power_at(left), right: power_at(right), mono: 0.0 }
+}
+
+test "canceling is ignored below -50 dBFS" {
+  expect levels(-49.9, -49.9).is_canceling()
+  expect not levels(-50.1, -50.1).is_canceling()
+}
+
+test "a channel is lacking below -60 dBFS, while the other is above -40" {
+  (weak, other, is_lacking) =
+    each((-60.1, -39.9, true), (-59.9, -39.9, false), (-60.1, -40.1, false))
+  expect levels(weak, other).lacks_left() == is_lacking and not levels(weak, other).lacks_right()
+  expect levels(other, weak).lacks_right() == is_lacking and not levels(other, weak).lacks_left()
+}

@@ -1,8 +1,8 @@
 import ./sounds { hiss, inverted, looped, music, silence }
 import ./symptoms { Kind }
 
-fn scan(sound: [Frame]) -> Findings {
-  var scanner = Scanner(sounds.rate)
+fn scan(sound: [Frame], rate: Rate = sounds.rate) -> Findings {
+  var scanner = Scanner(rate)
   scanner.add(sounds.encode(sound))
   scanner.finish()
 }
@@ -113,4 +113,118 @@ test "the findings don't depend on the chunks" (sizes: List<u16>) {
   findings = whole.finish()
   expect findings.symptoms.map(found => found.kind) == [:stuck, :dead_air, :canceling, :clipping]
   expect pieces.finish() == findings
+}
+
+test "the limits for a stuck buffer follow the rate" {
+  rate = 2205
+  (period, needed) =
+    each((735, rate), (736, 3 * rate), (rate, 3 * rate), (rate + 1, 6 * rate), (2 * rate, 6 * rate))
+  block = music(period)
+  expect scan(looped(block, needed), rate).symptoms
+    == [Symptom { ..symptom(:stuck, 0, needed), period }]
+  expect scan(looped(block, needed - 1), rate).symptoms == []
+}
+
+test "silence is dead air to within a window, at any rate and wherever it starts" (
+  slow_rate: SlowRate,
+  lead: u8,
+  extra: u8,
+) {
+  // This much has 50 whole windows in it, wherever it starts.
+  window = slow_rate.ceil_div(10)
+  end = lead + 51 * window + extra
+  findings = scan(hiss(lead, -10.0) + silence(end - lead) + hiss(slow_rate, -10.0), slow_rate)
+  expect findings.quiet_passages == [] and findings.symptoms.map(found => found.kind) == [:dead_air]
+  span = findings.symptoms[0].span
+  expect (span.start - lead).abs() < window and (span.end - end).abs() < window
+}
+
+// Low enough to be cheap. Most of these don't divide into tenths of a second.
+type SlowRate = Int where 100 <= it <= 1500
+type Trouble = healthy | silent | stuck | canceling | no_left | no_right | loud | pinned
+type Tenths = Int where 0 <= it <= 120
+data Scene { trouble: Trouble, tenths: Tenths, extra: u8 }
+type Scenes = List<Scene> where it.size <= 8
+
+fn Scene.sound(self, rate: Rate, seed: u64) -> List<Frame> {
+  length = @tenths * rate / 10 + @extra
+  match @trouble {
+    :healthy => music(length, seed: seed)
+    :silent => silence(length)
+    :stuck => looped(music(1 + Int(@extra), seed: seed), length)
+    :canceling => inverted(music(length, seed: seed))
+    :no_left => music(length, seed: seed).map(frame => Frame { ..frame, left: 0 })
+    :no_right => music(length, seed: seed).map(frame => Frame { ..frame, right: 0 })
+    :loud => hiss(length, -3.5, seed)
+    :pinned => List.filled(@extra % 12, Frame { left: 0, right: -32767 })
+  }
+}
+
+// The stretches in which marked samples are at most 2 s apart, and add up to `needed`.
+fn plain_bursts(is_marked: [Bool], rate: Rate, needed: Int) -> List<Span> {
+  var groups = List<List<Int>>()
+  for at, mark in is_marked {
+    if not mark { continue }
+    if groups.last()?.last() is some(previous) and at - previous - 1 <= 2 * rate {
+      groups[groups.size - 1].push(at)
+    } else {
+      groups.push([at])
+    }
+  }
+
+  groups
+    .filter(marks => marks.size >= needed)
+    .map(marks => Span { start: marks[0], end: marks[marks.size - 1] + 1 })
+}
+
+// Marks each sample that's one of three in a row at the same end of a channel's range.
+fn flat_tops(sound: [Frame]) -> List<Bool> {
+  var is_marked = List.filled(sound.size, false)
+  for end in 3..=sound.size {
+    three = sound[end - 3..end]
+    if three.all(frame => frame.left >= 32767)
+        or three.all(frame => frame.left <= -32767)
+        or three.all(frame => frame.right >= 32767)
+        or three.all(frame => frame.right <= -32767) {
+      is_marked[end - 3..end].fill(true)
+    }
+  }
+
+  is_marked
+}
+
+fn marked_windows(sound: [Frame], rate: Rate, is_faulty: fn(meter.Reading) -> Bool) -> List<Bool> {
+  var is_marked = List<Bool>()
+  for window in sound.chunks(rate.ceil_div(10)) {
+    is_marked.grow_by(window.size, is_faulty(meter.measure(window)))
+  }
+
+  is_marked
+}
+
+fn Findings.spans_of(self, kind: Kind) -> List<Span> {
+  @symptoms.filter(found => found.kind == kind).map(found => found.span)
+}
+
+test "clipping and channel faults are those of a plain model, at any rate" (
+  scenes: Scenes,
+  rate: SlowRate,
+) {
+  var sound = List<Frame>()
+  for at, scene in scenes { sound.append(scene.sound(rate, u64(at))) }
+
+  findings = scan(sound, rate)
+  expect findings.spans_of(:clipping) == plain_bursts(flat_tops(sound), rate, rate.ceil_div(200))
+  expect findings.spans_of(:canceling)
+    == plain_bursts(marked_windows(sound, rate, one => one.is_canceling()), rate, 2 * rate)
+  expect findings.spans_of(:lost_left)
+    == plain_bursts(marked_windows(sound, rate, one => one.lacks_left()), rate, 10 * rate)
+  expect findings.spans_of(:lost_right)
+    == plain_bursts(marked_windows(sound, rate, one => one.lacks_right()), rate, 10 * rate)
+
+  // No two symptoms of a kind are the same, and all are inside the recording.
+  for found in findings.symptoms {
+    expect 0 <= found.span.start and found.span.end <= sound.size
+    expect findings.spans_of(found.kind).count(span => span == found.span) == 1
+  }
 }
