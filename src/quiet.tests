@@ -85,6 +85,17 @@ test "an input that's lost during a quiet passage is told apart from it" {
   }
 }
 
+test "a steady sound's level may wander by 10 dB, and no more" {
+  first = Sound { power: meter.power_at(-60.0), texture: texture.blank() }
+  expect Sound { ..first, power: meter.power_at(each(-69.9, -50.1)) }.is_like(first)
+  expect not Sound { ..first, power: meter.power_at(each(-70.1, -49.9)) }.is_like(first)
+}
+
+test "hum that wavers around -40 dBFS is a lost input, and not a quiet passage" {
+  hum = looped(square_wave(200, 320) + square_wave(200, 335), 30_000)
+  expect amid_music(hum) == only_lost(1000, 31_000)
+}
+
 // The tests below need a real rate, since they're about pitch.
 const real_rate = 16_000
 
@@ -126,4 +137,28 @@ test "rumble is a lost input, though its level wanders" {
 
 test "one chance difference in hiss doesn't move the start of a lost input" {
   expect amid_music(hiss(12_000, -62.0, seed: each(1, 2, 3227))) == only_lost(1000, 13_000)
+}
+
+// Six seconds of a tone at -55 dBFS in one channel, which changes between two pitches.
+fn two_notes(pitches: [F64; 2], rate: Rate, is_on_left: Bool) -> List<Span> {
+  var levels = Levels(rate)
+  for at in 0..60 {
+    pitch = pitches[at / 3 % 2]
+    window = List.filled_by(rate / 10, offset => {
+      wave = 80.0 * (tau * pitch * F64(offset) / F64(rate)).sin()
+      sample = i16(wave.to_int() else panic("that's a soft sound"))
+      if is_on_left { Frame { left: sample, right: 0 } } else { Frame { left: 0, right: sample } }
+    })
+
+    levels.add(window, meter.measure(window))
+  }
+
+  levels.stretches().lost
+}
+
+test "a change of pitch alone shows a live input, in either channel and at the usual rates" {
+  rate = each(16_000, 44_100, 48_000, 96_000)
+  is_on_left = each(true, false)
+  expect two_notes([660.0, 784.0], rate, is_on_left) == []
+  expect two_notes([660.0, 660.0], rate, is_on_left) == [Span { start: 0, end: 6 * rate }]
 }
