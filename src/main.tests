@@ -69,6 +69,20 @@ test "a bad night gives each incident's time, probable kind and show" with scena
   })
 }
 
+test "a declared silence is no incident, but an overrun of five seconds is" with scenarios {
+  // The declaration is from 10 s to 30 s.
+  command = "- plan.csv --start '2027-01-08 00:00:20' --rate 200"
+  with_tool(() => {
+    declared = run_command(command, input: encode(music(2000) + silence(4980) + music(200)))
+    expect declared.exit_code == 0 and declared.stdout.ends_with("No incidents.\n")
+
+    overrun = run_command(command, input: encode(music(2000) + silence(5000) + music(200)))
+    expect overrun.exit_code == 1
+      and overrun.stdout.lines()[4..]
+        == ["1  2027-01-08 00:00:50  0:00:05.000  dead air       Slow Hours  6000-7000"]
+  })
+}
+
 fn refused(message: Str) -> CommandResult {
   CommandResult { exit_code: 2, stderr: "aircheck: {message}\n" }
 }

@@ -9,3 +9,18 @@ test "a window is held back until it's whole" {
   expect cutter.add([6, 7, 8, 9]) == [1, 2, 3, 4, 5, 6, 7, 8]
   expect cutter.pending == [9]
 }
+
+test file_format {
+  "RIFF"     => "WAV"
+  "RF64"     => "WAV"
+  "FORM"     => "AIFF"
+  "fLaC"     => "FLAC"
+  "OggS"     => "Ogg"
+  "ID3\u{3}" => "MP3"
+  "ID3\u{4}" => "MP3"
+  "RIF"      => none
+  "ID3x"     => none
+}
+
+// A longer one would be noticed only if the first read happened to be long enough.
+expect signatures.all(((magic, _)) => magic.size <= signature_bytes)

@@ -34,3 +34,46 @@ test "faults that recur at show changes are grouped" {
       "  2027-01-07 23:00:09  Owls -> (no show)  #2, #3",
     ]
 }
+
+test "each kind is named, and so is each length of block" {
+  span = Span { start: 0, end: 6000 }
+  heard = [
+    Symptom { kind: :stuck, span, period: 64 },
+    Symptom { kind: :dead_air, span },
+    Symptom { kind: :lost_left, span },
+    Symptom { kind: :lost_right, span },
+    Symptom { kind: :canceling, span },
+    Symptom { kind: :clipping, span },
+  ]
+  expect heard.map(description) == [
+    "stuck buffer of 64 samples",
+    "dead air",
+    "lost left channel",
+    "lost right channel",
+    "canceling channels",
+    "clipping",
+  ]
+
+  later = Symptom { kind: :stuck, span: Span { start: 7000, end: 8000 }, period: 32 }
+  expect report_of([heard[0], later]).lines()[4..7] == [
+    "1  2027-01-07 23:00:00  0:00:08.000  stuck buffer                  Owls  0-8000",
+    "   2027-01-07 23:00:00  0:00:06.000  - stuck buffer of 64 samples        0-6000",
+    "   2027-01-07 23:00:07  0:00:01.000  - stuck buffer of 32 samples        7000-8000",
+  ]
+}
+
+test "only the undeclared part of a quiet passage is listed, if it's long enough" {
+  clock = Timeline("2027-01-07 23:00", zone.Zone.new_utc(), 200)
+  plan = Schedule {
+    shows: [Show { title: "Owls", span: Span { start: 0, end: 3000 } }],
+    silences: [Span { start: 2000, end: 4000 }, Span { start: 5999, end: 7000 }],
+  }
+
+  passages = [Span { start: 0, end: 9100 }]
+  findings = Findings { length: 9100, stray_bytes: 0, symptoms: [], quiet_passages: passages }
+  expect write(findings, [], plan, clock).lines()[4..] == [
+    "Quiet, but probably not a fault:",
+    "  2027-01-07 23:00:00  0:00:10.000  quiet passage  Owls       0-2000",
+    "  2027-01-07 23:00:35  0:00:10.500  quiet passage  (no show)  7000-9100",
+  ]
+}
