@@ -104,7 +104,7 @@ spec fn is_exact(group: Group, found: [Incident], changes: [Int], reach: Int) ->
   group.occasions.map(occasion => occasion.change)
       == changes.filter(change => comes_up_at(found, group.kind, change, changes, reach))
     and (every occasion in group.occasions {
-      every index: Size {
+      is_rising(occasion.incidents.map(index => Int(index))) and every index: Size {
         occasion.incidents.has(index)
           == (index < found.size
             and has_fault_at(found[index].symptoms, group.kind, occasion.change, changes, reach))
@@ -172,6 +172,7 @@ fn places(faults: [Symptom], kind: Kind, changes: [Int], reach: Int) -> List<Int
 }
 
 fn indexes_with(change: Int, placed: [List<Int?>]) -> List<Size> {
+  claim is_rising(result.map(index => Int(index)))
   claim every index: Size {
     result.has(index) == (index < placed.size and placed[index].has(change))
   }

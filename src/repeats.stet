@@ -20,7 +20,7 @@ spec fn repeats_exactly(sound: [Frame], start: Int, end: Int, period: Int) -> Bo
 }
 
 spec fn swings_between(a: Frame, b: Frame) -> Bool {
-  a.left - b.left >= min_swing or a.right - b.right >= min_swing
+  a.left - b.left >= 64 or a.right - b.right >= 64
 }
 
 spec fn is_audible(sound: [Frame], start: Int, end: Int) -> Bool {

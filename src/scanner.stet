@@ -134,6 +134,14 @@ fn Listener.listen(edit self, window: [Frame]) {
 fn Listener.finish(take self, stray_bytes: Size) -> Findings {
   claim are_stuck_in(old @heard, result.symptoms)
 
+  // The dead air and the quiet passages are passed on just as they were found.
+  claim every span: Span {
+    (old @levels).stretches().lost.has(span)
+      == any symptom in result.symptoms { symptom.kind == :dead_air and symptom.span == span }
+  }
+
+  claim result.quiet_passages == (old @levels).stretches().quiet
+
   stretches = @levels.stretches()
   stuck = @short_blocks.finish() + @medium_blocks.finish() + @long_blocks.finish()
   found = stuck.map(repeat => Symptom { kind: :stuck, span: repeat.span, period: repeat.period })
