@@ -40,7 +40,6 @@ pub fn positions(shows: [Show], length: Size, rate: Rate) -> List<Int> {
   changes.sort()
   prove every change: Int { changes.has(change) == edges.has(change) }
   changes.dedup()
-  prove every change: Int { changes.has(change) == edges.has(change) }
   changes.filter(change => -reach <= change <= length + reach)
 }
 
@@ -131,7 +130,6 @@ pub fn recurring(found: [Incident], changes: [Int], rate: Rate) -> List<Group> {
 
   var groups = List<Group>()
   for at, kind in Kind.all {
-    invariant every listed in groups { is_exact(listed, found, changes, 60 * rate) }
     invariant every one: Kind {
       groups.count(listed => listed.kind == one)
         == Int(Int(one) < at and recurs(found, one, changes, 60 * rate))

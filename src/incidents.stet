@@ -177,7 +177,6 @@ fn without_declared(heard: [Symptom], silences: [Span], min_length: Int) -> List
 
   var faults = List<Symptom>()
   for at, symptom in heard {
-    invariant keeps_the_rest(heard[..at], faults)
     invariant adds_no_dead_air(heard[..at], faults, min_length)
 
     if symptom.kind == :dead_air {

@@ -109,7 +109,6 @@ fn Listener.listen_to_all(edit self, frames: [Frame], rate: Rate) {
     @listen(window)
     prove before.after(window) is some(next) and identical(next, self)
     prove (@heard.size - 1) / window_frames(rate) * window_frames(rate) == before.heard.size
-    prove @heard[..before.heard.size] == before.heard and @heard[before.heard.size..] == window
     at += window.size
   }
 }

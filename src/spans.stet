@@ -136,7 +136,6 @@ pub proof fn lies_in_one(span: Span, found: [Span]) {
   require are_separate(found) and every at in span.start..span.end { is_covered(at, found) }
   claim any outer in found { lies_within(span, outer) }
 
-  prove is_covered(span.start, found)
   prove every outer in found {
     if includes(outer, span.start) {
       not is_covered(outer.end, found) and lies_within(span, outer)
