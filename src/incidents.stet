@@ -230,23 +230,29 @@ fn join(faults: [Symptom], silences: [Span], max_gap: Int) -> List<Incident> {
   claim are_apart(result, silences, max_gap)
   claim every incident in result { is_unbroken(incident, max_gap) }
 
-  var incidents = List<Incident>()
+  var incidents = List<Incident>(), furthest = 0
   for at, symptom in faults {
     invariant is_permutation(all_symptoms(incidents), faults[..at])
+    invariant every incident in incidents { incident.span.end <= furthest }
     invariant are_apart(incidents, silences, max_gap)
     invariant every incident in incidents { is_unbroken(incident, max_gap) }
     invariant every incident in incidents {
       at > 0 and incident.span.start <= faults[at - 1].span.start
     }
 
-    // That needn't be the last one, which may be dead air that was kept out of a longer fault.
-    if incidents.find_last_where(one => one.can_take(symptom, silences, max_gap)) is some(index) {
+    // The one that takes it needn't be the last, which may be dead air that was kept out of a
+    // longer fault. Testing `furthest` saves a search of them all for each new incident.
+    if symptom.span.start - furthest <= max_gap
+        and incidents.find_last_where(one => one.can_take(symptom, silences, max_gap))
+          is some(index) {
       spec before = incidents
       incidents[index].add(symptom)
       proof one_more_symptom(before, incidents, index, symptom)
     } else {
       incidents.push(Incident(symptom))
     }
+
+    furthest = max(furthest, symptom.span.end)
   }
 
   incidents

@@ -61,6 +61,11 @@ test "a symptom joins a fault that has run on through a declared silence" {
   expect outline(heard, [span(1000, 3000)]) == [(:stuck, 0, 3010), (:dead_air, 0, 1000)]
 }
 
+test "a symptom that two incidents could take goes to the later" {
+  heard = [symptom(:stuck, 0, 3000), symptom(:dead_air, 2000, 3000), symptom(:clipping, 3000, 3010)]
+  expect outline(heard, [span(1000, 2000)]) == [(:stuck, 0, 3000), (:dead_air, 2000, 3010)]
+}
+
 test "a declared silence excuses nothing else" {
   expect outline([symptom(:stuck, 100, 400)], [span(0, 3000)]) == [(:stuck, 100, 400)]
 }
