@@ -134,11 +134,8 @@ fn Listener.finish(take self, stray_bytes: Size) -> Findings {
   claim are_stuck_in(old @heard, result.symptoms)
 
   // The dead air and the quiet passages are passed on just as they were found.
-  claim every span: Span {
-    (old @levels).stretches().lost.has(span)
-      == any symptom in result.symptoms { symptom.kind == :dead_air and symptom.span == span }
-  }
-
+  claim result.symptoms.filter(symptom => symptom.kind == :dead_air).map(symptom => symptom.span)
+    == (old @levels).stretches().lost
   claim result.quiet_passages == (old @levels).stretches().quiet
 
   stretches = @levels.stretches()
