@@ -23,11 +23,13 @@
    no sample is both. So 5 s below -70 dBFS is always dead air, but steady hiss between -50 and
    -40 dBFS is a quiet passage until it has lasted 30 s. All of this is counted in whole windows
    of a tenth of a second.
-5. No symptom gets lost when symptoms are joined: each is in exactly one incident.
+5. No symptom is lost, repeated or made up when symptoms are joined: each is in exactly one
+   incident, apart from dead air that a declaration excuses.
 6. An incident is blamed only on the shows that were on while it lasted.
 
 ## Other rules
-- A block is silent if neither channel spans 64 sample values. So a constant offset is dead air.
+- A block is silent if neither channel spans 64 sample values. So a constant offset is dead air,
+  and a faint loop that spans more can be both a stuck buffer and dead air.
 - Anything below -70 dBFS is silence, even if it's music. Hum that stays above -40 dBFS is never
   dead air.
 - A held, unchanging note that's quiet enough can't be told from hum, and is called dead air.
@@ -42,7 +44,9 @@
 - Silence while no show is scheduled is dead air, unless it's declared.
 - An incident's probable kind is the first of stuck buffer, dead air, lost channel, canceling and
   clipping that lasts at least half as long as any other. If its symptoms differ, each is listed.
-- Each start or end of a show is a show change. A symptom counts for one change at most.
+- A symptom that two incidents could take goes to the one that starts later.
+- Each start or end of a show is a show change. A symptom counts for one change at most: the nearest
+  to its start, or if none is within a minute of that, to its end. A tie goes to the earlier change.
 - Times are whole seconds, and a date with no time means midnight.
 - The schedule's rows and columns may be in any order, and other columns are ignored.
 - An empty recording is refused, and so is one that starts like a WAV, AIFF, FLAC, Ogg or tagged MP3

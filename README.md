@@ -51,24 +51,25 @@ It exits with 0 for no incidents, 1 for some, 2 for bad input, and 3 if the repo
 | Quiet passage | Any other 10 s below -40 dBFS. It's listed, but isn't an incident |
 
 Stuck buffers and clipping are placed to the sample, and the rest in steps of a tenth of a second.
-Symptoms within 5 s of each other are one incident. A kind recurs if it starts or ends within a
-minute of two or more show changes.
+Symptoms within 5 s of each other are one incident, unless it would then have both dead air and
+declared silence in it. A kind recurs if it starts or ends within a minute of two or more show
+changes.
 
 ## What's proved, and what's tested
-Proved, for every input:
-- Where the scan finds a stuck buffer, the input's samples repeat exactly at least three times, and
-  one channel spans at least 64 values. That it finds every one is only tested, against a search of
-  every start and period.
-- The input is cut into the same windows however it arrives in chunks, and no byte is lost. That the
-  findings are then the same too is only tested.
-- An incident with dead air in it has no sample in a declared silence. A declaration hides nothing
-  else: every other symptom, and every undeclared 5 s of the dead air that was heard, is in an
-  incident.
-- Joining neither loses nor repeats a symptom. An incident runs from the first sample of its
-  symptoms to the last, and its probable kind is the kind of one of them.
-- The shows that are looked up for an incident are just those that were on during it.
+These are proved for every input on which the command gets as far as its report.
 
-Only tested, and on made-up sound: hearing dead air, quiet passages, clipping and channel faults,
-which symptoms are joined, which kind is chosen, the grouping at show changes, reading the schedule
-and its times, and printing the report. One test pipes a whole night through the built program.
-Overflow and indexes are checked at run time where they aren't proved.
+| Proved | Where the proof stops |
+|-|-|
+| The whole recording is scanned, and the findings depend only on its bytes and the rate. So the incidents' boundaries don't depend on how it arrives in chunks. | The file mustn't change while it's read. |
+| Where a stuck buffer is found, the input's samples repeat exactly at least three times, and one channel spans at least 64 values. | That every one is found is only tested, against a search of every start and period. |
+| The dead air that's heard is exactly the steady stretches of 5 s from below -50 dBFS, or 30 s from below -40. Any other 10 s below -40 dBFS is a quiet passage, and no sample is both. 5 s below -70 dBFS is always heard as dead air. | It counts whole windows of a tenth of a second, and starts from each one's level and texture. Measuring those, and judging whether two windows are alike, are only tested. |
+| Each silence and show row of the schedule file is read at the samples that its times fall on, and none is added. Shows never overlap. | Splitting the CSV into rows, turning a time into seconds, and accepting a good schedule are only tested. |
+| An incident with dead air in it has no sample in a declared silence. A declaration hides no other symptom, and no undeclared 5 s of the dead air that was heard. | Leaving declared silence out of the quiet passages is only tested. |
+| The incidents have only dead air that was heard, with no sample of it repeated. Every other symptom that was heard is in them exactly once, and none is added. | Hearing clipping and channel faults is only tested, against a plain model. So is that the scan hears none of those other symptoms twice. |
+| An incident runs from the first sample of its symptoms to the last, and never goes more than 5 s without one. Two incidents are more than 5 s apart, unless joining them would put dead air and declared silence in one. The probable kind follows the rule in NOTES.md. | Which of two incidents gets a symptom that both could take is only tested. So is the order of the kinds. |
+| A kind is grouped if it comes up at two or more show changes, and only then. Its group has just those changes and their incidents, and counts its other symptoms. | Printing the groups is only tested. |
+| The shows that are looked up for a stretch of time are just those that were on during it. | That each row of the report looks up its own stretch is only tested. |
+
+The report is proved to be made from those findings, incidents and schedule. Its text and the exit
+codes are only tested. All the tests use made-up sound, and one pipes a whole night through the
+built program. Overflow and indexes are checked at run time where they aren't proved.
