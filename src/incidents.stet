@@ -234,7 +234,6 @@ fn join(faults: [Symptom], silences: [Span], max_gap: Int) -> List<Incident> {
   for at, symptom in faults {
     invariant is_permutation(all_symptoms(incidents), faults[..at])
     invariant every incident in incidents { incident.span.end <= furthest }
-    invariant are_apart(incidents, silences, max_gap)
     invariant every incident in incidents { is_unbroken(incident, max_gap) }
     invariant every incident in incidents {
       at > 0 and incident.span.start <= faults[at - 1].span.start

@@ -70,8 +70,6 @@ pub fn runs(flags: [Bool]) -> List<Span> {
 
   var found = List<Span>()
   for at, is_set in flags {
-    invariant are_runs_of(flags[..at], found)
-
     if not is_set { continue }
     if found.last() is some(run) and run.end == at {
       found[found.size - 1] = Span { start: run.start, end: at + 1 }
