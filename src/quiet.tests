@@ -120,6 +120,14 @@ test "soft notes at an even level are a quiet passage" {
   }) == only_quiet(0, 12 * real_rate)
 }
 
+test "an organ's soft chords at an even level are a quiet passage" {
+  chords = [[131.0, 165.0, 196.0], [175.0, 220.0, 262.0], [147.0, 175.0, 220.0]]
+  expect stretches_of(time => {
+    second = time.to_int() else panic("that's a small number")
+    40.0 * sounds.chord(chords[second % chords.size], 8, time)
+  }) == only_quiet(0, 12 * real_rate)
+}
+
 test "mains hum and buzz are a lost input" {
   hertz = each(50.03, 59.96)
   expect stretches_of(time => 80.0 * (tau * hertz * time).sin()) == only_lost(0, 12 * real_rate)

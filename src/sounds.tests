@@ -1,4 +1,5 @@
 // Made-up sound for the tests, at a low rate so that minutes of it are cheap.
+import math { tau }
 import random
 import ./pcm { Frame }
 
@@ -26,6 +27,18 @@ pub fn hiss(length: Size, level: F64, seed: u64 = 1) -> List<Frame> {
 // Swells and fades by 6 dB either way, every two seconds.
 pub fn music(length: Size, level: F64 = -20.0, seed: u64 = 2) -> List<Frame> {
   shaped_noise(length, seed, at => level + 6.0 * (3.14 * F64(at) / F64(rate)).sin())
+}
+
+// The wave of notes that sound together, each with ever weaker harmonics.
+pub fn chord(pitches: [F64], harmonics: Int, time: F64) -> F64 {
+  var wave = 0.0
+  for pitch in pitches {
+    for harmonic in 1..=harmonics {
+      wave += (tau * pitch * F64(harmonic) * time).sin() / F64(harmonic)
+    }
+  }
+
+  wave
 }
 
 pub fn silence(length: Size) -> List<Frame> { List.filled(length, Frame { left: 0, right: 0 }) }
