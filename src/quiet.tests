@@ -143,6 +143,18 @@ test "rumble is a lost input, though its level wanders" {
   }) == only_lost(0, 12 * real_rate)
 }
 
+test "filtered noise is a lost input, from a deep rumble to a bright hiss" {
+  keep = (-tau * each(30.0, 100.0, 300.0, 3000.0) / F64(real_rate)).exp()
+  var rng = random.new(each(1, 2, 3)), once = 0.0, twice = 0.0
+  found = stretches_of(_ => {
+    once = keep * once + (1.0 - keep) * rng.normal()
+    twice = keep * twice + (1.0 - keep) * once
+    60.0 * twice / (1.0 - keep).sqrt()
+  })
+
+  expect found.quiet == [] and found.lost.size == 1 and found.lost[0].length() >= 11 * real_rate
+}
+
 test "one chance difference in hiss doesn't move the start of a lost input" {
   expect amid_music(hiss(12_000, -62.0, seed: each(1, 2, 3227))) == only_lost(1000, 13_000)
 }

@@ -1,3 +1,5 @@
+import ./sounds
+
 test "two textures are alike within 3 dB, and half a unit of correlation at every lag" {
   first = Texture { power: 100.0, correlations: [0.25; 3] }
   expect Texture { ..first, power: each(50.0, 200.0) }.is_like(first)
@@ -21,5 +23,30 @@ test "the lags are 1, 2.5 and 5.5 ms, whatever the rate" {
   found = of(window, rate / 10)
   for at, seconds in [0.001, 0.0025, 0.0055] {
     expect (found.correlations[at] - (math.tau * 700.0 * seconds).cos()).abs() < 0.05
+  }
+}
+
+// A window of the triad on one degree of a major scale, whose key is in semitones above C3.
+fn triad(key: Int, degree: Int, harmonics: Int, start: F64) -> Texture {
+  scale = [0, 2, 4, 5, 7, 9, 11, 12, 14, 16, 17]
+  pitches = [0, 2, 4].map(up => 130.81 * F64(2).pow(F64(key + scale[degree + up]) / 12.0))
+  window = List.filled_by(1600, at => {
+    wave = 40.0 * sounds.chord(pitches, harmonics, start + F64(at) / 16_000.0)
+    sample = i16(wave.to_int() else panic("that's a soft sound"))
+    Frame { left: sample, right: sample }
+  })
+
+  of(window, window.size)
+}
+
+// So music that has three chords in five seconds is never steady.
+test "in any key and timbre, a chord is like no more than one of the six others" {
+  key = each(0..12)
+  harmonics = each(1, 3, 8)
+  later = List.filled_by(7, degree => triad(key, degree, harmonics, 1.3))
+  for degree in 0..7 {
+    first = triad(key, degree, harmonics, 0.0)
+    others = later[..degree] + later[degree + 1..]
+    expect others.count(other => other.is_like(first)) <= 1
   }
 }
