@@ -32,7 +32,9 @@
   and a faint loop that spans more can be both a stuck buffer and dead air.
 - Anything below -70 dBFS is silence, even if it's music. Hum that stays above -40 dBFS is never
   dead air.
-- A held, unchanging note that's quiet enough can't be told from hum, and is called dead air.
+- A held, unchanging note or chord that's quiet enough can't be told from hum, and is called dead
+  air. So are slow chords that are much alike. Noise in a band of 100 Hz or less, other than
+  rumble, can pass for a quiet passage.
 - A stretch is steady if its last window is within 10 dB of its first, and 92% of its windows are
   like the first in level and texture. The rest, such as ticks, count as dead air however loud
   they are. Windows below -70 dBFS are all alike.

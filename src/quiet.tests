@@ -38,7 +38,7 @@ test "hiss is a lost input, and music at the same level is a quiet passage" (see
   level = each(-62.0, -57.0, -53.0)
   expect amid_music(music(12_000, level, seed)) == only_quiet(1000, 13_000)
 
-  // With about one seed in 20,000, a window at the edge is unlike the rest of the hiss.
+  // With about one seed in 1,000, a window at the edge is unlike the rest of the hiss.
   found = amid_music(hiss(12_000, level, seed))
   expect found.quiet == [] and found.lost.size == 1
   expect found.lost[0].start is 1000 | 1100 and found.lost[0].end is 12_900 | 13_000

@@ -3,18 +3,20 @@
 import math
 import ./pcm { Frame }
 
-// In steps of half a millisecond. With several, a change of pitch is likely to show in one.
-const lags = [2, 5, 11]
+// In steps of half a millisecond. It takes many to tell one chord from another, and long ones if
+// the notes are low and close together.
+const lags = [2, 5, 8, 11, 14, 17, 20, 23, 26, 29, 32, 35]
 const steps_per_window = 200
 
 // Noise moves by less than these from one window to the next.
 const power_ratio = 2.0
-const correlation_margin = 0.5
+const correlation_margin = 0.17  // as a root mean square over the lags
+const rumble_margin = 0.3        // more, for the deepest sound
 
 // This is of the midrange alone, since rumble wanders in level, and hiss would mask soft notes.
 pub type Texture {
   power: F64 = 0.0,
-  correlations: [F64; 3] = [0.0; 3],  // with itself at each lag, from -1 to 1
+  correlations: [F64; 12] = [0.0; 12],  // with itself at each lag, from -1 to 1
 }
 
 pub fn blank() -> Texture { Texture {} }
@@ -30,7 +32,9 @@ pub fn of(window: [Frame], full_size: pcm.WindowSize) -> Texture {
   var texture = Texture { power: energy / F64(sound.size) }
   for at, lag in lags {
     shift = lag * step
-    if shift < sound.size {
+
+    // At a very low rate, the long lags would only add chance differences.
+    if shift < min(full_size / 5, sound.size) {
       texture.correlations[at] = math.dot(sound[shift..], sound[..sound.size - shift]) / energy
     }
   }
@@ -49,9 +53,15 @@ fn midrange(samples: [i16], step: Size) -> List<F64> {
 }
 
 pub fn Texture.is_like(self, other: Texture) -> Bool {
+  // Only a deep sound is still much the same after the shortest lag.
+  depth = max(min(@correlations[0], other.correlations[0]), 0.0)
+  margin = correlation_margin + rumble_margin * depth * depth
+
+  var squares = 0.0
   for at in 0..lags.size {
-    if (@correlations[at] - other.correlations[at]).abs() > correlation_margin { return false }
+    squares += (@correlations[at] - other.correlations[at]).powi(2)
   }
 
-  max(@power, other.power) <= power_ratio * min(@power, other.power)
+  squares <= F64(lags.size) * margin * margin
+    and max(@power, other.power) <= power_ratio * min(@power, other.power)
 }

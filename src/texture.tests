@@ -1,19 +1,26 @@
 import ./sounds
 
-test "two textures are alike within 3 dB, and half a unit of correlation at every lag" {
-  first = Texture { power: 100.0, correlations: [0.25; 3] }
+test "two textures are alike within 3 dB" {
+  first = Texture { power: 100.0, correlations: [0.25; 12] }
   expect Texture { ..first, power: each(50.0, 200.0) }.is_like(first)
   expect not Texture { ..first, power: each(49.0, 201.0) }.is_like(first)
-
-  var other = copy first
-  lag = each(0..3)
-  other.correlations[lag] = -0.25
-  expect other.is_like(first)
-  other.correlations[lag] = -0.26
-  expect not other.is_like(first)
 }
 
-test "the lags are 1, 2.5 and 5.5 ms, whatever the rate" {
+test "their correlations may differ by 0.17 overall, and by more if the sound is deep" {
+  (depth, margin) = each((-0.5, 0.17), (0.0, 0.17), (0.5, 0.245), (1.0, 0.47))
+  first = Texture { power: 100.0, correlations: [depth; 12] }
+
+  // With the whole difference at one lag, it's this much there.
+  limit = margin * F64(12).sqrt()
+  var other = copy first
+  lag = each(0..12)
+  other.correlations[lag] = depth + 0.99 * limit
+  expect other.is_like(first) and first.is_like(other)
+  other.correlations[lag] = depth + 1.01 * limit
+  expect not other.is_like(first) and not first.is_like(other)
+}
+
+test "the lags are from 1 to 17.5 ms, whatever the rate" {
   rate = each(16_000, 48_000, 192_000)
   window = List.filled_by(rate / 10, at => {
     wave = 1000.0 * (math.tau * 700.0 * F64(at) / F64(rate)).sin()
@@ -21,8 +28,10 @@ test "the lags are 1, 2.5 and 5.5 ms, whatever the rate" {
   })
 
   found = of(window, rate / 10)
-  for at, seconds in [0.001, 0.0025, 0.0055] {
-    expect (found.correlations[at] - (math.tau * 700.0 * seconds).cos()).abs() < 0.05
+  for at in 0..12 {
+    seconds = 0.001 + 0.0015 * F64(at)
+    overlap = 1.0 - seconds / 0.1
+    expect (found.correlations[at] - overlap * (math.tau * 700.0 * seconds).cos()).abs() < 0.02
   }
 }
 
