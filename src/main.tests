@@ -83,6 +83,17 @@ test "a declared silence is no incident, but an overrun of five seconds is" with
   })
 }
 
+test "an announcer who follows a declared silence isn't dead air" with scenarios {
+  // The silence is declared. Then come two seconds of speech, and a pause of three.
+  plan_text = "start,end,kind,title\n2027-01-08 04:00,2027-01-08 04:01,silence,"
+  night = silence(60_000) + music(2000) + silence(3000) + music(1000)
+  with_tool(() => {
+    scenarios.write_file("check.csv", plan_text)
+    outcome = run_command("- check.csv -s '2027-01-08 04:00' -r 1000", input: encode(night))
+    expect outcome.stdout.lines()[2..] == ["No incidents."] and outcome.exit_code == 0
+  })
+}
+
 fn refused(message: Str) -> CommandResult {
   CommandResult { exit_code: 2, stderr: "aircheck: {message}\n" }
 }
