@@ -78,6 +78,23 @@ test "slow speech with silent pauses is neither" {
   expect amid_music(speech) == nothing
 }
 
+// In tenths of a second. A phrase is longer than any tick, and a pause is too short for dead air.
+type PhraseTenths = Int where 5 <= it <= 30
+type PauseTenths = Int where 1 <= it <= 49
+data Phrase { tenths: PhraseTenths, pause: PauseTenths }
+type Phrases = List<Phrase> where it.size <= 3
+
+fn talk(phrases: [Phrase], floor: i16) -> List<Frame> {
+  phrases.flat_map(one => square_wave(100 * one.pause, floor) + music(100 * one.tenths))
+}
+
+test "dead air takes in none of the talk before or after it" (before: Phrases, after: Phrases) {
+  floor: i16 = each(0, 30, 200)
+  lead = talk(before, floor)
+  expect amid_music(lead + square_wave(30_000, floor) + talk(after, floor).reversed())
+    == only_lost(1000 + lead.size, 31_000 + lead.size)
+}
+
 test "an input that's lost during a quiet passage is told apart from it" {
   expect amid_music(music(12_000, -50.0) + silence(6000)) == Stretches {
     lost: [Span { start: 13_000, end: 19_000 }],
