@@ -36,8 +36,9 @@
   air. So are slow chords that are much alike. Noise in a band of 100 Hz or less, other than
   rumble, can pass for a quiet passage.
 - A stretch is steady if its last window is within 10 dB of its first, and 92% of its windows are
-  like the first in level and texture. The rest, such as ticks, count as dead air however loud
-  they are. Windows below -70 dBFS are all alike.
+  like the first in level and texture. Its first 5 s and its last 5 s have to be steady too. The
+  other windows, such as ticks, count as dead air however loud they are: up to 0.4 s near an end,
+  and 2.4 s in the middle of 30 s. Windows below -70 dBFS are all alike.
 - Clipping that happened upstream, and was then turned down, isn't found.
 - Clipping, canceling and a lost channel carry on across pauses of up to 2 s. Canceling is ignored
   below -50 dBFS.

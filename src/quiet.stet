@@ -42,12 +42,22 @@ const rules: List<Rule> = [
   Rule { ceiling: quiet, seconds: 30 },
 ]
 
-// The last window is checked so that the strays can't be the start of the sound that follows.
+const edge_windows = dead_air_seconds * pcm.windows_per_second
+
+// Each end has to be steady by itself, or a long stretch's strays could all be the talk beside it.
 fn Rule.is_met_by(self, sounds: [Sound]) -> Bool {
   first = sounds[0]
   first.power < @ceiling
-    and sounds[sounds.size - 1].is_as_loud_as(first)
-    and 100 * sounds.count(sound => not sound.is_like(first)) <= stray_percent * sounds.size
+    and first.lasts_through(sounds[..edge_windows])
+    and first.lasts_through(sounds[sounds.size - edge_windows..])
+    and first.lasts_through(sounds)
+}
+
+// The ends are checked so that the strays can't be part of the sound before or after.
+fn Sound.lasts_through(self, sounds: [Sound]) -> Bool {
+  sounds[0].is_as_loud_as(self)
+    and sounds[sounds.size - 1].is_as_loud_as(self)
+    and 100 * sounds.count(sound => not sound.is_like(self)) <= stray_percent * sounds.size
 }
 
 // The sound of each window so far.
@@ -75,16 +85,24 @@ pub fn Levels.add(edit self, frames: [Frame], reading: meter.Reading) {
 
 pub data Stretches { lost: List<Span>, quiet: List<Span> }
 
-// Whether the `count` windows from `start` begin below `ceiling`, end as loud as they begin, and
-// are all like the first but for 8 in 100.
+// Whether the `count` windows from `start` begin below `ceiling`, and stay like the first: as a
+// whole, in their first 5 s and in their last.
 spec fn is_steady(sounds: [Sound], start: Int, count: Int, ceiling: F64) -> Bool {
   0 <= start
-    and count >= 1
+    and count >= 50
     and start + count <= sounds.size
     and sounds[start].power < ceiling
-    and sounds[start + count - 1].is_as_loud_as(sounds[start])
-    and 100 * sounds[start..start + count].count(sound => not sound.is_like(sounds[start]))
-      <= 8 * count
+    and stay_like(sounds[start], sounds[start..start + count])
+    and stay_like(sounds[start], sounds[start..start + 50])
+    and stay_like(sounds[start], sounds[start + count - 50..start + count])
+}
+
+// Whether the windows begin and end as loud as `first`, and are all like it but for 8 in 100.
+spec fn stay_like(first: Sound, sounds: [Sound]) -> Bool {
+  sounds.size >= 1
+    and sounds[0].is_as_loud_as(first)
+    and sounds[sounds.size - 1].is_as_loud_as(first)
+    and 100 * sounds.count(sound => not sound.is_like(first)) <= 8 * sounds.size
 }
 
 // Whether the window is in a steady 5 s that starts below -50 dBFS, or 30 s that starts below -40.
@@ -192,7 +210,7 @@ fn lost_windows(sounds: [Sound]) -> List<Bool> {
 }
 
 fn Rule.mark(self, sounds: [Sound], edit is_lost: [Bool]) {
-  require is_lost.size == sounds.size and @seconds >= 1
+  require is_lost.size == sounds.size and @seconds >= dead_air_seconds
   claim every at in 0..sounds.size {
     is_lost[at] == ((old is_lost)[at] or is_in_steady(sounds, at, 10 * @seconds, @ceiling))
   }
