@@ -96,6 +96,11 @@ test "a silent loop is dead air, and not a stuck buffer" {
   expect symptoms_amid_music(looped(hiss(100, -70.0), 6000)) == [symptom(:dead_air, 2000, 8000)]
 }
 
+test "a loop of faint ticks is silence too, though they span 64 values" {
+  block = on_left([64]) + silence(99)  // This is -74 dBFS.
+  expect symptoms_amid_music(looped(block, 6000)) == [symptom(:dead_air, 2000, 8000)]
+}
+
 test "the findings don't depend on the chunks" (sizes: List<u16>) {
   bytes = sounds.encode(
     music(1234) + looped(music(77), 1500) + silence(5200) + inverted(music(2100)) + music(999, -3.0)
