@@ -23,17 +23,30 @@ spec fn swings_between(a: Frame, b: Frame) -> Bool {
   a.left - b.left >= 64 or a.right - b.right >= 64
 }
 
-spec fn is_audible(sound: [Frame], start: Int, end: Int) -> Bool {
-  0 <= start and end <= sound.size and any i in start..end {
-    any j in start..end { swings_between(sound[i], sound[j]) }
-  }
+// Whether the samples reach -70 dBFS, which is a ten-millionth of full power, without their offset.
+spec fn reaches_hearing(samples: [i16]) -> Bool {
+  total = samples.sum()
+  squares = samples.sum(sample => Int(sample) * sample)
+  10_000_000 * (samples.size * squares - total * total)
+    >= 32_768 * 32_768 * samples.size * samples.size
+}
+
+spec fn is_audible(block: [Frame]) -> Bool {
+  (any a in block {
+    any b in block { swings_between(a, b) }
+  })
+    and (reaches_hearing(block.map(frame => frame.left))
+      or reaches_hearing(block.map(frame => frame.right)))
+}
+
+spec fn repeats_audibly(sound: [Frame], span: Span, period: Int) -> Bool {
+  repeats_exactly(sound, span.start, span.end, period)
+    and is_audible(sound[span.start..span.start + period])
 }
 
 // Whether `sound` has a block there that isn't silent, and that plays exactly at least three times.
 pub spec fn is_stuck(sound: [Frame], span: Span, period: Int) -> Bool {
-  repeats_exactly(sound, span.start, span.end, period)
-    and is_audible(sound, span.start, span.end)
-    and span.end - span.start >= 3 * period
+  repeats_audibly(sound, span, period) and span.end - span.start >= 3 * period
 }
 
 pub type Finder {
@@ -48,9 +61,7 @@ pub type Finder {
 }
   claim @first <= @searched <= @heard.size and @recent == @heard[@first..]
   claim if @current is some(repeat) {
-    repeats_exactly(@heard, repeat.span.start, repeat.span.end, repeat.period)
-      and is_audible(@heard, repeat.span.start, repeat.span.end)
-      and repeat.period <= @step
+    repeats_audibly(@heard, repeat.span, repeat.period) and repeat.period <= @step
   }
   claim every repeat in @found { is_stuck(@heard, repeat.span, repeat.period) }
 
@@ -98,9 +109,7 @@ fn Finder.close(edit self) {
 // Looks for a repeat that covers the last two steps.
 fn Finder.search(self) -> Repeat? {
   claim if result is some(repeat) {
-    repeats_exactly(@heard, repeat.span.start, repeat.span.end, repeat.period)
-      and is_audible(@heard, repeat.span.start, repeat.span.end)
-      and repeat.period <= @step
+    repeats_audibly(@heard, repeat.span, repeat.period) and repeat.period <= @step
   }
 
   frames = @recent[..@searched - @first]
@@ -153,7 +162,7 @@ fn repeat_end(frames: [Frame], from: Size, period: Size) -> Size {
 }
 
 fn is_silent(block: [Frame]) -> Bool {
-  claim result or is_audible(block, 0, block.size)
+  claim result or is_audible(block)
 
   not (swings(block.map(frame => frame.left)) or swings(block.map(frame => frame.right)))
 }
