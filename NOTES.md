@@ -28,8 +28,8 @@
 6. An incident is blamed only on the shows that were on while it lasted.
 
 ## Other rules
-- A block is silent if neither channel spans 64 sample values. So a constant offset is dead air,
-  and a faint loop that spans more can be both a stuck buffer and dead air.
+- A block is silent unless a channel spans 64 sample values and reaches -70 dBFS. So a constant
+  offset is dead air, and a faint loop above that can be both a stuck buffer and dead air.
 - Anything below -70 dBFS is silence, even if it's music. Hum that stays above -40 dBFS is never
   dead air.
 - A held, unchanging note or chord that's quiet enough can't be told from hum, and is called dead

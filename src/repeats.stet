@@ -12,6 +12,10 @@ pub data Repeat { span: Span, period: Size }
 // A block is silent unless one channel moves this far, which a tone at -60 dBFS just does.
 const min_swing = 64
 
+// One faint tick moves that far too, so the channel's power also has to reach -70 dBFS.
+const full_scale_power = 32_768 * 32_768
+const max_times_weaker = 10_000_000
+
 spec fn repeats_exactly(sound: [Frame], start: Int, end: Int, period: Int) -> Bool {
   0 <= start
     and period >= 1
@@ -114,8 +118,11 @@ fn Finder.search(self) -> Repeat? {
 
   frames = @recent[..@searched - @first]
   period = try shortest_period(frames[frames.size - 2 * @step..], @step)
-  if period < @min_period or is_silent(frames[frames.size - period..]) { return none }
-  Repeat { span: Span { start: @first + repeat_start(frames, period), end: @searched }, period }
+  if period < @min_period { return none }
+
+  start = repeat_start(frames, period)
+  if is_silent(frames[start..start + period]) { return none }
+  Repeat { span: Span { start: @first + start, end: @searched }, period }
 }
 
 fn Finder.forget_old_frames(edit self) {
@@ -164,9 +171,21 @@ fn repeat_end(frames: [Frame], from: Size, period: Size) -> Size {
 fn is_silent(block: [Frame]) -> Bool {
   claim result or is_audible(block)
 
-  not (swings(block.map(frame => frame.left)) or swings(block.map(frame => frame.right)))
+  not (can_be_heard(block.map(frame => frame.left))
+    or can_be_heard(block.map(frame => frame.right)))
 }
+
+fn can_be_heard(samples: [i16]) -> Bool { swings(samples) and has_power(samples) }
 
 fn swings(samples: [i16]) -> Bool {
   samples.min() is some(low) and samples.max() is some(high) and Int(high) - low >= min_swing
+}
+
+fn has_power(samples: [i16]) -> Bool {
+  claim result == reaches_hearing(samples)
+
+  count = i128(samples.size)
+  total = i128(samples.sum(sample => Int(sample)))
+  squares = i128(samples.sum(sample => Int(sample) * sample))
+  max_times_weaker * (count * squares - total * total) >= full_scale_power * count * count
 }

@@ -101,6 +101,21 @@ test "a loop of faint ticks is silence too, though they span 64 values" {
   expect symptoms_amid_music(looped(block, 6000)) == [symptom(:dead_air, 2000, 8000)]
 }
 
+test "a block has to reach -70 dBFS, in either channel and whatever its offset" {
+  rest = Frame { left: 9000, right: -9000 }
+  tick = each(Frame { ..rest, left: 9064 }, Frame { ..rest, right: -9064 })
+  expect symptoms_amid_music(looped([tick] + List.filled(36, rest), 2000))
+    == [Symptom { ..symptom(:stuck, 2000, 4000), period: 37 }]
+  expect symptoms_amid_music(looped([tick] + List.filled(37, rest), 2000)) == []
+}
+
+test "the loudest and longest block is measured without overflow" {
+  rate = 384_000
+  block = List.filled(rate, Frame { left: 32766, right: 0 })
+    + List.filled(rate, Frame { left: -32766, right: 0 })
+  expect scan(looped(block, 6 * rate), rate).spans_of(:stuck) == [Span { start: 0, end: 6 * rate }]
+}
+
 test "the findings don't depend on the chunks" (sizes: List<u16>) {
   bytes = sounds.encode(
     music(1234) + looped(music(77), 1500) + silence(5200) + inverted(music(2100)) + music(999, -3.0)
