@@ -48,3 +48,10 @@ test "a symptom between two close changes counts for the nearer, or else the ear
   expect recurring(incidents.find(heard, [], rate), changes, rate)
     == [Group { kind: :stuck, occasions: [at(1000, [0]), at(1040, [1])], elsewhere: 0 }]
 }
+
+test "one long outage isn't a pattern, though each show opens with a declared silence" {
+  found =
+    incidents.find([symptom(:dead_air, 500, 2500)], [span(1000, 1010), span(2000, 2010)], rate)
+  expect found.size == 3
+  expect recurring(found, [1000 * rate, 2000 * rate, 3000 * rate], rate) == []
+}
