@@ -55,3 +55,21 @@ test "one long outage isn't a pattern, though each show opens with a declared si
   expect found.size == 3
   expect recurring(found, [1000 * rate, 2000 * rate, 3000 * rate], rate) == []
 }
+
+type Minute = Int where 0 <= it <= 30
+type Extra = Int where 0 <= it <= 70
+data Slot { start: Minute, minutes: Minute, seconds: Extra }
+
+fn Slot.span(self) -> Span { span(60 * @start, 60 * (@start + @minutes) + @seconds + 1) }
+
+test "a single fault never recurs, whatever the schedule" (
+  kind: Kind,
+  fault: Slot,
+  silences: List<Slot>,
+  slots: List<Slot>,
+) {
+  declared = silences.map(slot => slot.span())
+  shows = (slots + silences).map(slot => Show { title: "A", span: slot.span() })
+  found = incidents.find([Symptom { kind, span: fault.span() }], declared, rate)
+  expect recurring(found, positions(shows, 4000 * rate, rate), rate) == []
+}
