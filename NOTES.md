@@ -50,6 +50,8 @@
 - A symptom that two incidents could take goes to the one that starts later.
 - Each start or end of a show is a show change. A symptom counts for one change at most: the nearest
   to its start, or if none is within a minute of that, to its end. A tie goes to the earlier change.
+- Dead air that declared silence splits is listed in parts, but is one symptom for that rule, from
+  the start of its first part to the end of its last.
 - Times are whole seconds, and a date with no time means midnight.
 - The schedule's rows and columns may be in any order, and other columns are ignored.
 - An empty recording is refused, and so is one that starts like a WAV, AIFF, FLAC, Ogg or tagged MP3

@@ -77,7 +77,7 @@ spec fn has_fault_at(
   reach: Int,
 ) -> Bool {
   any fault in faults {
-    fault.kind == kind and counts_for(fault.span, change, changes, reach)
+    fault.kind == kind and counts_for(fault.extent(), change, changes, reach)
   }
 }
 
@@ -114,7 +114,7 @@ spec fn is_exact(group: Group, found: [Incident], changes: [Int], reach: Int) ->
 }
 
 spec fn count_elsewhere(faults: [Symptom], kind: Kind, changes: [Int], reach: Int) -> Int {
-  faults.count(fault => fault.kind == kind and is_elsewhere(fault.span, changes, reach))
+  faults.count(fault => fault.kind == kind and is_elsewhere(fault.extent(), changes, reach))
 }
 
 // This goes by symptoms, so that a long incident can't hide the dead air at each handover in it.
@@ -166,7 +166,7 @@ fn places(faults: [Symptom], kind: Kind, changes: [Int], reach: Int) -> List<Int
 
   claim result.count(place => place is none) == count_elsewhere(faults, kind, changes, reach)
 
-  faults.filter(fault => fault.kind == kind).map(fault => change_at(fault.span, changes, reach))
+  faults.filter(fault => fault.kind == kind).map(fault => change_at(fault.extent(), changes, reach))
 }
 
 fn indexes_with(change: Int, placed: [List<Int?>]) -> List<Size> {

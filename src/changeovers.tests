@@ -56,6 +56,13 @@ test "one long outage isn't a pattern, though each show opens with a declared si
   expect recurring(found, [1000 * rate, 2000 * rate, 3000 * rate], rate) == []
 }
 
+test "silence that overruns its declaration counts for the change where it became dead air" {
+  heard = [symptom(:dead_air, 700, 1200), symptom(:dead_air, 1700, 2500)]
+  found = incidents.find(heard, [span(700, 1000), span(1700, 2000), span(2300, 2310)], rate)
+  expect recurring(found, [1000 * rate, 2000 * rate, 2300 * rate], rate)
+    == [Group { kind: :dead_air, occasions: [at(1000, [0]), at(2000, [1, 2])], elsewhere: 0 }]
+}
+
 type Minute = Int where 0 <= it <= 30
 type Extra = Int where 0 <= it <= 70
 data Slot { start: Minute, minutes: Minute, seconds: Extra }

@@ -85,7 +85,8 @@ spec fn keeps_the_rest(heard: [Symptom], kept: [Symptom]) -> Bool {
 spec fn adds_no_dead_air(heard: [Symptom], kept: [Symptom], min_length: Int) -> Bool {
   (every symptom in kept {
     if symptom.kind == :dead_air {
-      has_dead_air_over(heard, symptom.span)
+      has_dead_air_over(heard, symptom.extent())
+        and lies_within(symptom.span, symptom.extent())
         and symptom.span.end - symptom.span.start >= min_length
         and symptom.period is none
     }
@@ -192,7 +193,8 @@ fn without_declared(heard: [Symptom], silences: [Span], min_length: Int) -> List
 fn undeclared_parts(dead_air: Span, silences: [Span], min_length: Int) -> List<Symptom> {
   claim every part in result { part.kind == :dead_air and is_clear_of(part.span, silences) }
   claim every part in result {
-    lies_within(part.span, dead_air)
+    lies_within(part.span, part.extent())
+      and lies_within(part.extent(), dead_air)
       and part.span.end - part.span.start >= min_length
       and part.period is none
   }
@@ -209,10 +211,12 @@ fn undeclared_parts(dead_air: Span, silences: [Span], min_length: Int) -> List<S
     }
   }
 
-  symptoms.of_kind(
-    :dead_air,
-    dead_air.without(silences).filter(span => span.length() >= min_length),
-  )
+  // The parts are still one fault.
+  claim every part in result { part.extent() == result[0].extent() }
+
+  parts = dead_air.without(silences).filter(span => span.length() >= min_length)
+  whole = if parts.size > 1 { spans.hull_of(parts) } else { none }
+  parts.map(span => Symptom { kind: :dead_air, span, whole })
 }
 
 fn join(faults: [Symptom], silences: [Span], max_gap: Int) -> List<Incident> {

@@ -44,8 +44,11 @@ test "only the undeclared part of a silence is dead air, if it's long enough" {
 
 test "declarations that overlap or repeat neither double the dead air nor add to it" {
   silences = [span(1500, 2000), span(1000, 1600), span(1500, 2000), span(4000, 5000)]
-  expect find([symptom(:dead_air, 0, 3000)], silences, rate).map(found => found.symptoms)
-    == [[symptom(:dead_air, 0, 1000)], [symptom(:dead_air, 2000, 3000)]]
+  whole = span(0, 3000)
+  expect find([symptom(:dead_air, 0, 3000)], silences, rate).map(found => found.symptoms) == [
+    [Symptom { ..symptom(:dead_air, 0, 1000), whole }],
+    [Symptom { ..symptom(:dead_air, 2000, 3000), whole }],
+  ]
 }
 
 test "dead air isn't joined across a declared silence" {

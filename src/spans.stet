@@ -12,6 +12,13 @@ pub fn Span.hull(self, other: Span) -> Span {
   Span { start: min(@start, other.start), end: max(@end, other.end) }
 }
 
+// The least span that covers them all, if there are any.
+pub fn hull_of(found: [Span]) -> Span? {
+  first = try found.min_by(span => span.start)
+  last = try found.max_by(span => span.end)
+  first.hull(last)
+}
+
 pub spec fn includes(span: Span, at: Int) -> Bool { span.start <= at < span.end }
 
 pub spec fn count_at(found: [Span], at: Int) -> Int { found.count(span => includes(span, at)) }

@@ -15,7 +15,11 @@ pub data Symptom {
   kind: Kind,
   span: Span,
   period: Size? = none,  // the length of a stuck buffer's block
+  whole: Span? = none,   // if declared silence has split dead air, the span of all its parts
 }
+
+// Where the fault really started and ended.
+pub fn Symptom.extent(self) -> Span { @whole else @span }
 
 pub fn of_kind(kind: Kind, found: [Span]) -> List<Symptom> {
   found.map(span => Symptom { kind, span })
