@@ -80,3 +80,10 @@ test "a single fault never recurs, whatever the schedule" (
   found = incidents.find([Symptom { kind, span: fault.span() }], declared, rate)
   expect recurring(found, positions(shows, 4000 * rate, rate), rate) == []
 }
+
+test "one incident isn't a pattern, though one show ends at :59 and the next starts at :00" {
+  shows = [span(-900, 999), span(1000, 9000)].map(slot => Show { title: "A", span: slot })
+  found = incidents.find([symptom(:stuck, 997, 998), symptom(:stuck, 1001, 1002)], [], rate)
+  expect found.size == 1
+  expect recurring(found, positions(shows, 2000 * rate, rate), rate) == []
+}
