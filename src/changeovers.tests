@@ -87,3 +87,15 @@ test "one incident isn't a pattern, though one show ends at :59 and the next sta
   expect found.size == 1
   expect recurring(found, positions(shows, 2000 * rate, rate), rate) == []
 }
+
+type Gap = Int where 0 <= it <= 120
+type Offset = Int where -100 <= it <= 220
+
+test "nothing recurs in a night with one handover, if it takes up to two minutes" (
+  gap: Gap,
+  faults: List<(Kind, Offset, Extra)>,
+) {
+  shows = [span(-900, 1000), span(1000 + gap, 9000)].map(slot => Show { title: "A", span: slot })
+  heard = faults.map(((kind, offset, extra)) => symptom(kind, 1000 + offset, 1001 + offset + extra))
+  expect recurring(incidents.find(heard, [], rate), positions(shows, 2000 * rate, rate), rate) == []
+}
