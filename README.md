@@ -52,8 +52,8 @@ It exits with 0 for no incidents, 1 for some, 2 for bad input, and 3 if the repo
 
 Stuck buffers and clipping are placed to the sample, and the rest in steps of a tenth of a second.
 Symptoms within 5 s of each other are one incident, unless it would then have both dead air and
-declared silence in it. A kind recurs if it starts or ends within a minute of two or more show
-changes.
+declared silence in it. A kind recurs if it starts or ends within a minute of two show changes
+that are more than two minutes apart.
 
 ## What's proved, and what's tested
 These are proved for every input on which the command gets as far as its report.
@@ -67,7 +67,7 @@ These are proved for every input on which the command gets as far as its report.
 | An incident with dead air in it has no sample in a declared silence. A declaration hides no other symptom, and no undeclared 5 s of the dead air that was heard. | Leaving declared silence out of the quiet passages is only tested. |
 | The incidents have only dead air that was heard, with no sample of it repeated. Every other symptom that was heard is in them exactly once, and none is added. | Hearing clipping and channel faults is only tested, against a plain model. So is that the scan hears none of those other symptoms twice. |
 | An incident runs from the first sample of its symptoms to the last, and never goes more than 5 s without one. Two incidents are more than 5 s apart, unless joining them would put dead air and declared silence in one. The probable kind follows the rule in NOTES.md. | Which of two incidents gets a symptom that both could take is only tested. So is the order of the kinds. |
-| A kind is grouped if it comes up at two or more show changes, and only then. Its group has just those changes and their incidents, and counts its other symptoms. | Printing the groups is only tested. |
+| A kind is grouped if it comes up at two show changes more than two minutes apart, and only then. Its group has just those changes and their incidents, and counts its other symptoms. | Printing the groups is only tested. |
 | The shows that are looked up for a stretch of time are just those that were on during it. | That each row of the report looks up its own stretch is only tested. |
 
 The report is proved to be made from those findings, incidents and schedule. Its text and the exit

@@ -8,6 +8,9 @@ import ./symptoms { Kind, Symptom }
 // A symptom is at a show change if it starts or ends this close to one.
 const reach_seconds = 60
 
+// Changes this close are one handover, as when a show ends at 23:59 and the next starts at 00:00.
+const handover_seconds = 120
+
 // A show change at which a kind of fault came up, and the indexes of the incidents that had it.
 pub data Occasion { change: Int, incidents: List<Size> }
 
@@ -27,7 +30,7 @@ spec fn is_change(position: Int, shows: [Show]) -> Bool {
 
 // Each position where a show starts or ends, in the recording or within reach of it.
 pub fn positions(shows: [Show], length: Size, rate: Rate) -> List<Int> {
-  // A handover is one change, or a single fault there would seem to recur.
+  // Shows that meet make one change.
   claim is_rising(result)
   claim every change: Int {
     result.has(change) == (-60 * rate <= change <= length + 60 * rate and is_change(change, shows))
@@ -93,8 +96,16 @@ spec fn comes_up_at(
   }
 }
 
-spec fn recurs(found: [Incident], kind: Kind, changes: [Int], reach: Int) -> Bool {
-  changes.count(change => comes_up_at(found, kind, change, changes, reach)) >= 2
+spec fn recurs(found: [Incident], kind: Kind, changes: [Int], rate: Int) -> Bool {
+  faulty = changes.filter(change => comes_up_at(found, kind, change, changes, 60 * rate))
+  are_spread(faulty, 120 * rate)
+}
+
+// Whether two of the changes are more than `length` apart.
+spec fn are_spread(changes: [Int], length: Int) -> Bool {
+  any earlier in changes {
+    any later in changes { later - earlier > length }
+  }
 }
 
 // Whether the group has just the changes at which its kind came up, each with just the incidents
@@ -121,9 +132,9 @@ spec fn count_elsewhere(faults: [Symptom], kind: Kind, changes: [Int], reach: In
 pub fn recurring(found: [Incident], changes: [Int], rate: Rate) -> List<Group> {
   proved require is_rising(changes)
 
-  // A kind has one group if it came up at two changes, and otherwise none.
+  // A kind has one group if it came up at two changes over two minutes apart, and otherwise none.
   claim every kind: Kind {
-    result.count(listed => listed.kind == kind) == Int(recurs(found, kind, changes, 60 * rate))
+    result.count(listed => listed.kind == kind) == Int(recurs(found, kind, changes, rate))
   }
 
   claim every listed in result { is_exact(listed, found, changes, 60 * rate) }
@@ -132,20 +143,24 @@ pub fn recurring(found: [Incident], changes: [Int], rate: Rate) -> List<Group> {
   for at, kind in Kind.all {
     invariant every one: Kind {
       groups.count(listed => listed.kind == one)
-        == Int(Int(one) < at and recurs(found, one, changes, 60 * rate))
+        == Int(Int(one) < at and recurs(found, one, changes, rate))
     }
 
     candidate = group(kind, found, changes, reach_seconds * rate)
-    if candidate.occasions.size >= 2 { groups.push(candidate) }
+    if candidate.outlasts(handover_seconds * rate) { groups.push(candidate) }
   }
 
   groups
 }
 
+fn Group.outlasts(self, length: Int) -> Bool {
+  claim result == are_spread(@occasions.map(occasion => occasion.change), length)
+
+  @occasions.any(earlier => @occasions.any(later => later.change - earlier.change > length))
+}
+
 fn group(kind: Kind, found: [Incident], changes: [Int], reach: Int) -> Group {
   claim result.kind == kind and is_exact(result, found, changes, reach)
-  claim result.occasions.size
-    == changes.count(change => comes_up_at(found, kind, change, changes, reach))
 
   placed = found.map(incident => places(incident.symptoms, kind, changes, reach))
   prove every change: Int {

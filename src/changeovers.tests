@@ -43,10 +43,17 @@ test "faults at changes are found inside a longer incident" {
 }
 
 test "a symptom between two close changes counts for the nearer, or else the earlier" {
-  changes = [1000 * rate, 1040 * rate]
-  heard = [symptom(:stuck, 1020, 1030), symptom(:stuck, 1036, 1037)]
+  changes = [1000 * rate, 1040 * rate, 2000 * rate]
+  heard = [symptom(:stuck, 1020, 1030), symptom(:stuck, 1036, 1037), symptom(:stuck, 2000, 2001)]
+  occasions = [at(1000, [0]), at(1040, [1]), at(2000, [2])]
   expect recurring(incidents.find(heard, [], rate), changes, rate)
-    == [Group { kind: :stuck, occasions: [at(1000, [0]), at(1040, [1])], elsewhere: 0 }]
+    == [Group { kind: :stuck, occasions, elsewhere: 0 }]
+}
+
+test "changes that are more than two minutes apart are two handovers" {
+  (later, count) = each((1120, 0), (1121, 1))
+  found = incidents.find([symptom(:stuck, 1000, 1001), symptom(:stuck, later, later + 1)], [], rate)
+  expect recurring(found, [1000 * rate, later * rate], rate).size == count
 }
 
 test "one long outage isn't a pattern, though each show opens with a declared silence" {

@@ -1,10 +1,10 @@
 import zone
 import ./schedule { Show }
 
-fn report_of(heard: [Symptom], title: Str = "Owls") -> Text {
+fn report_of(heard: [Symptom], title: Str = "Owls", show_end: Int = 9000) -> Text {
   clock = Timeline("2027-01-07 23:00", zone.Zone.new_utc(), 1000) catch _ { panic("that's a time") }
-  plan = Schedule { shows: [Show { title, span: Span { start: 0, end: 9000 } }], silences: [] }
-  findings = Findings { length: 80_000, stray_bytes: 0, symptoms: heard, quiet_passages: [] }
+  plan = Schedule { shows: [Show { title, span: Span { start: 0, end: show_end } }], silences: [] }
+  findings = Findings { length: 280_000, stray_bytes: 0, symptoms: heard, quiet_passages: [] }
   write(findings, incidents.find(heard, [], 1000), plan, clock)
 }
 
@@ -27,12 +27,12 @@ test "a title can't send codes to the terminal" {
 expect duration(36_062_005) == "10:01:02.005"
 
 test "faults that recur at show changes are grouped" {
-  expect report_of([clipping(0), clipping(9000), clipping(16_000), clipping(70_000)]).lines()[9..]
-    == [
-      "Recurring clipping, at 2 of 2 show changes, and 1 time elsewhere:",
-      "  2027-01-07 23:00:00  (no show) -> Owls  #1",
-      "  2027-01-07 23:00:09  Owls -> (no show)  #2, #3",
-    ]
+  heard = [clipping(0), clipping(189_000), clipping(196_000), clipping(250_000)]
+  expect report_of(heard, show_end: 189_000).lines()[9..] == [
+    "Recurring clipping, at 2 of 2 show changes, and 1 time elsewhere:",
+    "  2027-01-07 23:00:00  (no show) -> Owls  #1",
+    "  2027-01-07 23:03:09  Owls -> (no show)  #2, #3",
+  ]
 }
 
 test "each kind is named, and so is each length of block" {
