@@ -12,6 +12,21 @@
 - **Is a deliberate exact loop a fault?** A digital test tone, or a bar that's looped bit for bit,
   can't be told from a stuck buffer, so it's reported as one.
 - **Is one lost channel a "lost input"?** We take it to be, and report it as a kind of its own.
+- **Should these faults be found?** Each gets "No incidents" today. Looser rules would find them,
+  and would flag some good sound too.
+  - A lost input that hums above -40 dBFS, or that ticks once a second or more.
+  - A lost input that flutters between silence and faint hiss. It's listed as a quiet passage.
+  - One lost channel that still hisses above -60 dBFS.
+  - A buffer that's stuck in one channel only, or that's longer than 2 s.
+  - Clipping just below full scale.
+- **Should scattered spells add up to a channel fault?** They do, so that a loose cable is found.
+  But a very wide solo instrument can be called canceling, and sound that swaps sides a lost
+  channel. The alternative is to let healthy sound between the spells count against them.
+- **Does a fault end when the recording does?** We take it to. So if the recording stops at a show
+  change, a fault that's still going counts for that change, and likewise at the start. The
+  alternative is to count neither.
+- **Should more formats be refused?** M4A, untagged MP3 and big-endian samples are read as healthy
+  noise, and get "No incidents". The alternative is to refuse a recording that's all loud noise.
 
 ## Rules that must always hold
 1. A stuck buffer is reported only when samples that aren't silent repeat exactly.
@@ -40,8 +55,7 @@
   other windows, such as ticks, count as dead air however loud they are: up to 0.4 s near an end,
   and 2.4 s in the middle of 30 s. Windows below -70 dBFS are all alike.
 - Clipping that happened upstream, and was then turned down, isn't found.
-- Clipping, canceling and a lost channel carry on across pauses of up to 2 s. Canceling is ignored
-  below -50 dBFS.
+- Canceling is ignored below -50 dBFS.
 - Silence that overruns its declaration is dead air only if the overrun is 5 s or more.
 - A declared silence excuses only dead air and quiet passages. Dead air is never joined across one.
 - Silence while no show is scheduled is dead air, unless it's declared.

@@ -11,7 +11,8 @@ Build it with `stet release -o out/aircheck`, and then:
     out/aircheck night.raw schedule.csv --start "2027-01-07 22:00"
 
 - The recording is signed 16-bit little-endian stereo with no header, or `-` for standard input.
-  It's taken as 48000 Hz unless you pass `--rate`, which may be from 100 to 384000.
+  It's taken as 48000 Hz unless you pass `--rate`, which may be from 100 to 384000. Decode any other
+  format first: not all are recognized, and the rest sound like healthy noise.
 - `--start` is the time of its first sample.
 - Times are in the machine's zone, or the one in `TZ`. In the hour that comes twice when the clocks
   go back, add the UTC offset, as in `2027-11-07 01:30-04:00`.
@@ -45,11 +46,12 @@ It exits with 0 for no incidents, 1 for some, 2 for bad input, and 3 if the repo
 |-|-|
 | Stuck buffer | A block that isn't silent repeats exactly: for 1 s if it's up to 1/3 s long, for 3 s if up to 1 s, and for 6 s if up to 2 s |
 | Dead air | Silence, or an unchanging hiss, hum or rumble: 5 s below -50 dBFS, or 30 s below -40 dBFS |
-| Lost left or right channel | One is below -60 dBFS while the other is above -40 dBFS, for 10 s |
-| Canceling channels | A single speaker would lose 6 dB or more, for 2 s |
+| Lost left or right channel | One is below -60 dBFS while the other is above -40 dBFS, in spells that add up to 10 s |
+| Canceling channels | A single speaker would lose 6 dB or more, in spells that add up to 2 s |
 | Clipping | Runs of three or more samples at full scale add up to 5 ms |
 | Quiet passage | Any other 10 s below -40 dBFS. It's listed, but isn't an incident |
 
+Spells and runs add up if they're within 2 s of each other.
 Stuck buffers and clipping are placed to the sample, and the rest in steps of a tenth of a second.
 Symptoms within 5 s of each other are one incident, unless it would then have both dead air and
 declared silence in it. A kind recurs if it starts or ends within a minute of two show changes
@@ -60,16 +62,17 @@ These are proved for every input on which the command gets as far as its report.
 
 | Proved | Where the proof stops |
 |-|-|
-| The whole recording is scanned, and the findings depend only on its bytes and the rate. So the incidents' boundaries don't depend on how it arrives in chunks. | The file mustn't change while it's read. |
-| Where a stuck buffer is found, the input's samples repeat exactly at least three times, and one channel spans at least 64 values. | That every one is found is only tested, against a search of every start and period. |
-| The dead air that's heard is exactly the steady stretches of 5 s from below -50 dBFS, or 30 s from below -40. Any other 10 s below -40 dBFS is a quiet passage, and no sample is both. 5 s below -70 dBFS is always heard as dead air. | It counts whole windows of a tenth of a second, and starts from each one's level and texture. Measuring those, and judging whether two windows are alike, are only tested. |
+| The whole recording is scanned, and the findings depend only on its bytes and the rate. So the incidents' boundaries don't depend on how it arrives in chunks. | The file mustn't change while it's read. What's added to it meanwhile isn't scanned. |
+| Where a stuck buffer is found, the input's samples repeat exactly at least three times, and they aren't silent: they span at least 64 values, and reach -70 dBFS. | That every one is found is only tested, against a search of every start and period. |
+| The dead air that's heard is exactly the steady stretches of 5 s from below -50 dBFS, or 30 s from below -40. Any other 10 s below -40 dBFS is a quiet passage, and no sample is both. 5 s below -70 dBFS is always heard as dead air. | It counts whole windows of a tenth of a second, so a silence under 5.1 s can be missed. A steady stretch may have other sound in 8% of its windows. Measuring a window, and judging whether two are alike, are only tested, and those are what tell soft music from hiss. |
 | Each silence and show row of the schedule file is read at the samples that its times fall on, and none is added. Shows never overlap. | Splitting the CSV into rows, turning a time into seconds, and accepting a good schedule are only tested. |
 | An incident with dead air in it has no sample in a declared silence. A declaration hides no other symptom, and no undeclared 5 s of the dead air that was heard. | Leaving declared silence out of the quiet passages is only tested. |
 | The incidents have only dead air that was heard, with no sample of it repeated. Every other symptom that was heard is in them exactly once, and none is added. | Hearing clipping and channel faults is only tested, against a plain model. So is that the scan hears none of those other symptoms twice. |
 | An incident runs from the first sample of its symptoms to the last, and never goes more than 5 s without one. Two incidents are more than 5 s apart, unless joining them would put dead air and declared silence in one. The probable kind follows the rule in NOTES.md. | Which of two incidents gets a symptom that both could take is only tested. So is the order of the kinds. |
-| A kind is grouped if it comes up at two show changes more than two minutes apart, and only then. Its group has just those changes and their incidents, and counts its other symptoms. | Printing the groups is only tested. |
+| A kind is grouped if it comes up at two show changes more than two minutes apart, and only then. Its group has just those changes and their incidents, and counts its other symptoms. | That dead air which a declaration splits counts as one fault is only tested. So is printing the groups. |
 | The shows that are looked up for a stretch of time are just those that were on during it. | That each row of the report looks up its own stretch is only tested. |
 
-The report is proved to be made from those findings, incidents and schedule. Its text and the exit
-codes are only tested. All the tests use made-up sound, and one pipes a whole night through the
-built program. Overflow and indexes are checked at run time where they aren't proved.
+It's proved that those findings, incidents and schedule are what the report is given. What it
+prints from them, and the exit codes, are only tested. All the tests use made-up sound, and one
+pipes a whole night through the built program. Overflow and indexes are checked at run time where
+they aren't proved.
