@@ -1,7 +1,8 @@
 // These tests run the real main on a simulated machine.
 import tasks
 import server/scenarios { CommandResult, run_command, start_command }
-import ./sounds { encode, inverted, looped, music, silence }
+import ./pcm { Frame }
+import ./sounds { encode, hiss, hum, inverted, looped, music, silence }
 
 const plan = """
   start,end,kind,title
@@ -91,6 +92,59 @@ test "an announcer who follows a declared silence isn't dead air" with scenarios
     scenarios.write_file("check.csv", plan_text)
     outcome = run_command("- check.csv -s '2027-01-08 04:00' -r 1000", input: encode(night))
     expect outcome.stdout.lines()[2..] == ["No incidents."] and outcome.exit_code == 0
+  })
+}
+
+// Checks a recording that starts at midnight, against a schedule with these rows.
+fn check_night(night: [Frame], rows: Str) -> CommandResult {
+  scenarios.write_file("night.csv", "start,end,kind,title\n{rows}\n")
+  run_command("- night.csv --start 2027-01-08 --rate 1000", input: encode(night))
+}
+
+const one_show = "2027-01-08 00:00,2027-01-08 01:00,show,Night Owls"
+
+test "a lost input that hums or hisses loudly is dead air" with scenarios {
+  with_tool(() => {
+    outcome = check_night(each(hum(130_000, -30.0), hiss(130_000, -35.0)), one_show)
+    expect outcome.exit_code == 1
+      and outcome.stdout.lines()[4..]
+        == ["1  2027-01-08 00:00:00  0:02:10.000  dead air       Night Owls  0-130000"]
+  })
+}
+
+// Three seconds of loud sound on each side of the hum.
+fn humming_night(seconds: Size) -> List<Frame> {
+  hiss(3000, -12.0) + hum(1000 * seconds, -30.0) + hiss(3000, -12.0)
+}
+
+test "loud hum has to last two minutes" with scenarios {
+  with_tool(() => {
+    expect check_night(humming_night(120), one_show) == CommandResult {
+      exit_code: 1,
+      stdout: """
+        Checked 2027-01-08 00:00:00 to 2027-01-08 00:02:06 (126000 samples at 1000 Hz).
+
+        1 incident:
+        #  Time                 Length       Probable kind  Show        Samples
+        1  2027-01-08 00:00:03  0:02:00.000  dead air       Night Owls  3000-123000
+
+        """,
+    }
+
+    shorter = check_night(humming_night(119), one_show)
+    expect shorter.exit_code == 0 and shorter.stdout.lines()[2..] == ["No incidents."]
+  })
+}
+
+test "declared silence counts toward the two minutes, but isn't dead air" with scenarios {
+  rows = "{one_show}\n2027-01-08 00:00:20,2027-01-08 00:01:50,silence,Transmitter check"
+  with_tool(() => {
+    outcome = check_night(humming_night(120), rows)
+    expect outcome.exit_code == 1
+      and outcome.stdout.lines()[4..] == [
+        "1  2027-01-08 00:00:03  0:00:17.000  dead air       Night Owls  3000-20000",
+        "2  2027-01-08 00:01:50  0:00:13.000  dead air       Night Owls  110000-123000",
+      ]
   })
 }
 

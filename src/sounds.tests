@@ -24,6 +24,19 @@ pub fn hiss(length: Size, level: F64, seed: u64 = 1) -> List<Frame> {
   shaped_noise(length, seed, _ => level)
 }
 
+// Mains hum, a little off 50 Hz. It's over faint hiss, so it never repeats exactly.
+pub fn hum(length: Size, level: F64) -> List<Frame> {
+  peak = 32768.0 * F64(2).sqrt() * F64(10).pow(level / 20.0)
+  var sound = hiss(length, level - 40.0)
+  for at in 0..length {
+    wave = sample(peak * (tau * 50.03 * F64(at) / F64(rate)).sin())
+    sound[at].left += wave
+    sound[at].right += wave
+  }
+
+  sound
+}
+
 // Swells and fades by 6 dB either way, every two seconds.
 pub fn music(length: Size, level: F64 = -20.0, seed: u64 = 2) -> List<Frame> {
   shaped_noise(length, seed, at => level + 6.0 * (3.14 * F64(at) / F64(rate)).sin())
