@@ -2,7 +2,7 @@
 // a lost input leaves nothing, or a hiss or a hum that holds steady.
 import ./meter
 import ./pcm { Frame, Rate }
-import ./spans { Span, are_separate, is_covered, lies_within }
+import ./spans { Span, are_separate, includes, is_covered, lies_within }
 import ./texture { Texture }
 
 pub const dead_air_seconds = 5
@@ -10,6 +10,7 @@ pub const passage_seconds = 10
 
 const faint = meter.power_at(-50.0)
 const quiet = meter.power_at(-40.0)
+const moderate = meter.power_at(-25.0)
 
 // All sounds below this count as the same, since none of them can be heard.
 const inaudible = meter.power_at(-70.0)
@@ -61,10 +62,10 @@ fn Sound.lasts_through(self, sounds: [Sound]) -> Bool {
 }
 
 // The sound of each window so far.
-pub type Levels { window: pcm.WindowSize, length: Size = 0, sounds: List<Sound> = [] }
+pub type Levels { rate: Rate, window: pcm.WindowSize, length: Size = 0, sounds: List<Sound> = [] }
   claim (@sounds.size - 1) * @window < @length <= @sounds.size * @window
 
-pub fn Levels.new(rate: Rate) -> Levels { Levels { window: pcm.window_size(rate) } }
+pub fn Levels.new(rate: Rate) -> Levels { Levels { rate, window: pcm.window_size(rate) } }
 
 pub fn Levels.add(edit self, frames: [Frame], reading: meter.Reading) {
   // Only the last window may be short.
@@ -105,31 +106,48 @@ spec fn stay_like(first: Sound, sounds: [Sound]) -> Bool {
     and 100 * sounds.count(sound => not sound.is_like(first)) <= 8 * sounds.size
 }
 
-// Whether the window is in a steady 5 s that starts below -50 dBFS, or 30 s that starts below -40.
-spec fn is_dead(sounds: [Sound], at: Int) -> Bool {
-  is_in_steady(sounds, at, 50, faint) or is_in_steady(sounds, at, 300, quiet)
+// Whether the window is in a steady 5 s that starts below -50 dBFS, or 30 s that starts below -40,
+// or in a drone.
+spec fn Levels.is_dead(self, at: Int) -> Bool {
+  is_in_steady(@sounds, at, 50, faint) or is_in_steady(@sounds, at, 300, quiet) or @is_in_drone(at)
+}
+
+spec fn Levels.is_in_drone(self, at: Int) -> Bool {
+  any windows: Span { includes(windows, at) and @is_drone(windows) }
+}
+
+// Whether the windows last 2 minutes, and each is in a steady 30 s that starts below -25 dBFS.
+spec fn Levels.is_drone(self, windows: Span) -> Bool {
+  min(windows.end * @window, @length) - windows.start * @window >= 120 * @rate
+    and every at in windows.start..windows.end { is_in_steady(@sounds, at, 300, moderate) }
 }
 
 spec fn is_in_steady(sounds: [Sound], at: Int, count: Int, ceiling: F64) -> Bool {
   any start in at + 1 - count..at + 1 { is_steady(sounds, start, count, ceiling) }
 }
 
-spec fn is_soft(sounds: [Sound], at: Int) -> Bool {
-  0 <= at < sounds.size and sounds[at].power < quiet and not is_dead(sounds, at)
+spec fn Levels.is_soft(self, at: Int) -> Bool {
+  0 <= at < @sounds.size and @sounds[at].power < quiet and not @is_dead(at)
 }
 
 spec fn Levels.is_passage(self, span: Span) -> Bool {
   0 <= span.start
     and span.end <= @length
     and span.end - span.start >= 100 * @window
-    and every position in span.start..span.end { is_soft(@sounds, position / @window) }
+    and every position in span.start..span.end { @is_soft(position / @window) }
+}
+
+// Whether the sound was below `ceiling` at some time in the half minute up to `position`.
+spec fn Levels.has_dipped_below(self, ceiling: F64, position: Int) -> Bool {
+  any at in max(position / @window - 299, 0)..min(position / @window + 1, @sounds.size) {
+    @sounds[at].power < ceiling
+  }
 }
 
 pub fn Levels.stretches(self) -> Stretches {
   // Dead air is just the samples of the steady stretches, each of them once.
   claim every position: Int {
-    is_covered(position, result.lost)
-      == (0 <= position < @length and is_dead(@sounds, position / @window))
+    is_covered(position, result.lost) == (0 <= position < @length and @is_dead(position / @window))
   }
 
   claim are_separate(result.lost)
@@ -158,16 +176,18 @@ pub fn Levels.stretches(self) -> Stretches {
     silence_is_steady(@sounds)
   }
 
-  // Sound that has stayed above -40 dBFS for half a minute is never dead air.
+  // Sound that has stayed above -25 dBFS for half a minute is never dead air.
   claim every position in 0..@length {
-    if is_covered(position, result.lost) {
-      any at in max(position / @window - 299, 0)..position / @window + 1 {
-        @sounds[at].power < quiet
-      }
-    }
+    if is_covered(position, result.lost) { @has_dipped_below(moderate, position) }
   }
 
-  is_lost = lost_windows(@sounds)
+  // Nor is sound that has stayed above -40 dBFS, unless the dead air lasts 2 minutes.
+  claim every span in result.lost {
+    span.end - span.start >= 120 * @rate
+      or every position in span.start..span.end { @has_dipped_below(quiet, position) }
+  }
+
+  is_lost = @lost_windows()
   is_quiet = List.filled_by(@sounds.size, at => not is_lost[at] and @sounds[at].power < quiet)
   min_length = passage_seconds * pcm.windows_per_second * @window
   passages = @spans_of(is_quiet)
@@ -200,12 +220,12 @@ fn Levels.spans_of(self, flags: [Bool]) -> List<Span> {
 }
 
 // For each window, whether it's part of some stretch that meets a rule.
-fn lost_windows(sounds: [Sound]) -> List<Bool> {
-  claim result.size == sounds.size
-  claim every at in 0..sounds.size { result[at] == is_dead(sounds, at) }
+fn Levels.lost_windows(self) -> List<Bool> {
+  claim result.size == @sounds.size
+  claim every at in 0..@sounds.size { result[at] == @is_dead(at) }
 
-  var is_lost = List.filled(sounds.size, false)
-  for rule in rules { rule.mark(sounds, edit is_lost) }
+  var is_lost = List.filled(@sounds.size, false)
+  for rule in rules { rule.mark(@sounds, edit is_lost) }
   is_lost
 }
 
