@@ -14,7 +14,7 @@
 - **Is one lost channel a "lost input"?** We take it to be, and report it as a kind of its own.
 - **Should these faults be found?** Each gets "No incidents" today. Looser rules would find them,
   and would flag some good sound too.
-  - A lost input that hums above -40 dBFS, or that ticks once a second or more.
+  - A lost input that hums above -25 dBFS, or that ticks once a second or more.
   - A lost input that flutters between silence and faint hiss. It's listed as a quiet passage.
   - One lost channel that still hisses above -60 dBFS.
   - A buffer that's stuck in one channel only, or that's longer than 2 s.
@@ -34,19 +34,23 @@
    arrives in chunks.
 3. Silence that the schedule declares is never called dead air.
 4. Undeclared sound is dead air exactly where it holds steady for 5 s from a start below -50 dBFS,
-   or for 30 s from a start below -40 dBFS. Any other 10 s below -40 dBFS is a quiet passage, and
-   no sample is both. So 5 s below -70 dBFS is always dead air, but steady hiss between -50 and
+   or for 30 s from a start below -40 dBFS, or where it's in a drone. A drone is 2 minutes or more
+   that are wholly covered by steady stretches of 30 s, each starting below -25 dBFS, and it's
+   measured before declared silence is taken out. Any other 10 s below -40 dBFS is a quiet passage,
+   and no sample is both. So 5 s below -70 dBFS is always dead air, but steady hiss between -50 and
    -40 dBFS is a quiet passage until it has lasted 30 s. All of this is counted in whole windows
-   of a tenth of a second.
+   of a tenth of a second, except that a drone's 2 minutes are counted in samples.
 5. No symptom is lost, repeated or made up when symptoms are joined: each is in exactly one
    incident, apart from dead air that a declaration excuses.
 6. An incident is blamed only on the shows that were on while it lasted.
 
 ## Other rules
 - A block is silent unless a channel spans 64 sample values and reaches -70 dBFS. So a constant
-  offset is dead air, and a faint loop above that can be both a stuck buffer and dead air.
-- Anything below -70 dBFS is silence, even if it's music. Hum that stays above -40 dBFS is never
+  offset is dead air, and a steady loop below -25 dBFS can be both a stuck buffer and dead air.
+- Anything below -70 dBFS is silence, even if it's music. Hum that stays above -25 dBFS is never
   dead air.
+- A drone's sound may change, if each part holds for 30 s. One window that's in no steady stretch
+  starts its 2 minutes again.
 - A held, unchanging note or chord that's quiet enough can't be told from hum, and is called dead
   air. So are slow chords that are much alike. Noise in a band of 100 Hz or less, other than
   rumble, can pass for a quiet passage.

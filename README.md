@@ -2,8 +2,8 @@
 
 Scans a radio station's raw recorded output for dead air, stuck buffers, clipping and stereo
 channels that cancel each other on a single speaker. It gives each incident's time, probable kind
-and show, and groups the faults that recur at show changes. Eight hours take about 15 seconds,
-or two to three times that if the whole night is faulty.
+and show, and groups the faults that recur at show changes. Eight hours take about half a
+minute, or up to 40 seconds if the whole night is faulty.
 
 ## Running it
 Build it with `stet release -o out/aircheck`, and then:
@@ -45,7 +45,7 @@ It exits with 0 for no incidents, 1 for some, 2 for bad input, and 3 if the repo
 | Kind | Rule |
 |-|-|
 | Stuck buffer | A block that isn't silent repeats exactly: for 1 s if it's up to 1/3 s long, for 3 s if up to 1 s, and for 6 s if up to 2 s |
-| Dead air | Silence, or an unchanging hiss, hum or rumble: 5 s below -50 dBFS, or 30 s below -40 dBFS |
+| Dead air | Silence, or an unchanging hiss, hum or rumble: 5 s below -50 dBFS, 30 s below -40 dBFS, or 2 minutes below -25 dBFS |
 | Lost left or right channel | One is below -60 dBFS while the other is above -40 dBFS, in spells that add up to 10 s |
 | Canceling channels | A single speaker would lose 6 dB or more, in spells that add up to 2 s |
 | Clipping | Runs of three or more samples at full scale add up to 5 ms |
@@ -64,7 +64,7 @@ These are proved for every input on which the command gets as far as its report.
 |-|-|
 | The whole recording is scanned, and the findings depend only on its bytes and the rate. So the incidents' boundaries don't depend on how it arrives in chunks. | The file mustn't change while it's read. What's added to it meanwhile isn't scanned. |
 | Where a stuck buffer is found, the input's samples repeat exactly at least three times, and they aren't silent: they span at least 64 values, and reach -70 dBFS. | That every one is found is only tested, against a search of every start and period. |
-| The dead air that's heard is exactly the steady stretches of 5 s from below -50 dBFS, or 30 s from below -40. Any other 10 s below -40 dBFS is a quiet passage, and no sample is both. 5 s below -70 dBFS is always heard as dead air. | It counts whole windows of a tenth of a second, so a silence under 5.1 s can be missed. A steady stretch may have other sound in 8% of its windows. Measuring a window, and judging whether two are alike, are only tested, and those are what tell soft music from hiss. |
+| The dead air that's heard is exactly the steady stretches of 5 s from below -50 dBFS, those of 30 s from below -40, and any 2 minutes or more that are covered by those of 30 s from below -25. Any other 10 s below -40 dBFS is a quiet passage, and no sample is both. 5 s below -70 dBFS is always heard as dead air. | It counts whole windows of a tenth of a second, so a silence under 5.1 s can be missed. A steady stretch may have other sound in 8% of its windows. Measuring a window, and judging whether two are alike, are only tested, and those are what tell soft music from hiss. |
 | Each silence and show row of the schedule file is read at the samples that its times fall on, and none is added. Shows never overlap. | Splitting the CSV into rows, turning a time into seconds, and accepting a good schedule are only tested. |
 | An incident with dead air in it has no sample in a declared silence. A declaration hides no other symptom, and no undeclared 5 s of the dead air that was heard. | Leaving declared silence out of the quiet passages is only tested. |
 | The incidents have only dead air that was heard, with no sample of it repeated. Every other symptom that was heard is in them exactly once, and none is added. | Hearing clipping and channel faults is only tested, against a plain model. So is that the scan hears none of those other symptoms twice. |

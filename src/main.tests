@@ -148,6 +148,14 @@ test "declared silence counts toward the two minutes, but isn't dead air" with s
   })
 }
 
+test "hum in a declared silence is no incident, however loud it is" with scenarios {
+  rows = "2027-01-08 00:00,2027-01-08 00:02:10,silence,"
+  with_tool(() => {
+    outcome = check_night(hum(130_000, each(-45.0, -26.0, -10.0)), rows)
+    expect outcome.exit_code == 0 and outcome.stdout.lines()[2..] == ["No incidents."]
+  })
+}
+
 fn refused(message: Str) -> CommandResult {
   CommandResult { exit_code: 2, stderr: "aircheck: {message}\n" }
 }

@@ -43,6 +43,11 @@ const rules: List<Rule> = [
   Rule { ceiling: quiet, seconds: 30 },
 ]
 
+// A station's processing can lift a lost input to an ordinary level. That's a drone: sound that
+// goes on meeting this rule for minutes.
+const drone_rule = Rule { ceiling: moderate, seconds: 30 }
+const drone_seconds = 120
+
 const edge_windows = dead_air_seconds * pcm.windows_per_second
 
 // Each end has to be steady by itself, or a long stretch's strays could all be the talk beside it.
@@ -74,7 +79,7 @@ pub fn Levels.add(edit self, frames: [Frame], reading: meter.Reading) {
   power = reading.loudness()
   @sounds.push(Sound {
     power,
-    texture: if power < quiet * wander_ratio {
+    texture: if power < moderate * wander_ratio {
       texture.of(frames, @window)
     } else {
       texture.blank()
@@ -199,10 +204,18 @@ pub fn Levels.stretches(self) -> Stretches {
     spans.lies_in_one(span, passages)
   }
 
-  Stretches {
-    lost: @spans_of(is_lost),
-    quiet: passages.filter(span => span.length() >= min_length),
+  lost = @spans_of(is_lost)
+  prove every windows: Span {
+    if @is_drone(windows) {
+      any span in lost {
+        span.start <= windows.start * @window and min(windows.end * @window, @length) <= span.end
+      }
+    }
+  } by {
+    spans.lies_in_one(@samples_in(windows), lost)
   }
+
+  Stretches { lost, quiet: passages.filter(span => span.length() >= min_length) }
 }
 
 // The samples of the windows whose flags are set.
@@ -215,18 +228,47 @@ fn Levels.spans_of(self, flags: [Bool]) -> List<Span> {
   claim every span in result { 0 <= span.start and span.end <= @length }
   claim are_separate(result)
 
-  spans.runs(flags)
-    .map(run => Span { start: run.start * @window, end: min(run.end * @window, @length) })
+  spans.runs(flags).map(run => @samples_in(run))
 }
 
-// For each window, whether it's part of some stretch that meets a rule.
+fn Levels.samples_in(self, windows: Span) -> Span {
+  Span { start: windows.start * @window, end: min(windows.end * @window, @length) }
+}
+
+// For each window, whether it's part of some stretch that meets a rule, or of a drone.
 fn Levels.lost_windows(self) -> List<Bool> {
   claim result.size == @sounds.size
   claim every at in 0..@sounds.size { result[at] == @is_dead(at) }
 
-  var is_lost = List.filled(@sounds.size, false)
+  var is_lost = @drone_windows()
   for rule in rules { rule.mark(@sounds, edit is_lost) }
   is_lost
+}
+
+fn Levels.drone_windows(self) -> List<Bool> {
+  claim result.size == @sounds.size
+  claim every at in 0..@sounds.size { result[at] == @is_in_drone(at) }
+
+  var is_held = List.filled(@sounds.size, false)
+  drone_rule.mark(@sounds, edit is_held)
+  held = spans.runs(is_held)
+  drones = held.filter(run => @samples_in(run).length() >= drone_seconds * @rate)
+  prove every windows: Span {
+    if @is_drone(windows) {
+      any run in drones { lies_within(windows, run) }
+    }
+  } by {
+    spans.lies_in_one(windows, held)
+  }
+
+  var is_drone = List.filled(@sounds.size, false)
+  for done, run in drones {
+    invariant every at in 0..@sounds.size { is_drone[at] == is_covered(at, drones[..done]) }
+
+    is_drone[run.start..run.end].fill(true)
+  }
+
+  is_drone
 }
 
 fn Rule.mark(self, sounds: [Sound], edit is_lost: [Bool]) {

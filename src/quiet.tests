@@ -4,9 +4,9 @@ import ./pcm { Frame }
 import ./sounds { hiss, looped, music, shaped_noise, silence }
 
 // The stretches of a sound that has a second of music on each side.
-fn amid_music(sound: [Frame]) -> Stretches {
+fn amid_music(sound: [Frame], level: F64 = -20.0) -> Stretches {
   var levels = Levels(sounds.rate)
-  whole = music(1000) + sound + music(1000)
+  whole = music(1000, level) + sound + music(1000, level)
   for window in whole.chunks(100) { levels.add(window, meter.measure(window)) }
   levels.stretches()
 }
@@ -64,6 +64,49 @@ test "steady sound at an ordinary level is neither" {
   expect amid_music(hiss(40_000, -35.0)) == nothing
 }
 
+// This music is over 10 dB above any drone, so it can't pass for strays at the drone's ends.
+fn amid_loud_music(sound: [Frame]) -> Stretches { amid_music(sound, -12.0) }
+
+test "louder sound has to hold steady for two minutes, from below -25 dBFS" {
+  expect amid_loud_music(square_wave(120_000, 1842)) == only_lost(1000, 121_000)
+  expect amid_loud_music(square_wave(119_900, 1842)) == nothing
+  expect amid_loud_music(square_wave(130_000, 1843)) == nothing
+}
+
+test "a drone may change its sound, if each part holds for half a minute and none is missing" {
+  (low, high) = (square_wave(60_000, 400), square_wave(60_000, 1600))
+  expect amid_loud_music(low + high) == only_lost(1000, 121_000)
+  expect amid_loud_music(low + silence(30_000) + high[..30_000]) == only_lost(1000, 121_000)
+  expect amid_loud_music(low + silence(29_900) + high) == only_lost(61_000, 90_900)
+  expect amid_loud_music(low + square_wave(100, 20_000) + high) == nothing
+}
+
+test "a drone may waver above -25 dBFS" {
+  drone = looped(square_wave(200, 1800) + square_wave(200, 2000), 120_000)
+  expect amid_loud_music(drone) == only_lost(1000, 121_000)
+}
+
+test "a drone takes in no more than 0.4 s of music that's about as loud" {
+  found = amid_music(square_wave(120_000, 1600), each(-30.0, -26.0, -20.0))
+  expect found.quiet == [] and found.lost.size == 1
+  expect found.lost[0].start is 600..=1000 and found.lost[0].end is 121_000..=121_400
+}
+
+test "two minutes are two minutes at any rate, though the last window is short" {
+  rate = each(100, 105, 1000, 11_025)
+  (length, count) = each((120 * rate, 1), (120 * rate - 1, 0))
+  var levels = Levels(rate)
+  for window in square_wave(length, 1000).chunks(pcm.window_size(rate)) {
+    levels.add(window, meter.measure(window))
+  }
+
+  expect levels.stretches().lost.size == count
+}
+
+test "minutes of music at a drone's level are neither" {
+  expect amid_music(music(130_000, each(-33.0, -28.0, -23.0))) == nothing
+}
+
 test "music too faint to hear is a lost input" {
   expect amid_music(music(6000, -80.0)) == only_lost(1000, 7000)
 }
@@ -116,9 +159,9 @@ test "hum that wavers around -40 dBFS is a lost input, and not a quiet passage" 
 // The tests below need a real rate, since they're about pitch.
 const real_rate = 16_000
 
-// Twelve seconds of the wave that `voice` gives for each time, over a little hiss.
-fn stretches_of(voice: fn(F64) -> F64) -> Stretches {
-  var whole = hiss(12 * real_rate, -72.0), levels = Levels(real_rate)
+// The wave that `voice` gives for each time, over a little hiss.
+fn stretches_of(voice: fn(F64) -> F64, seconds: Size = 12) -> Stretches {
+  var whole = hiss(seconds * real_rate, -72.0), levels = Levels(real_rate)
   for at in 0..whole.size {
     sample = i16(voice(F64(at) / F64(real_rate)).to_int() else panic("that's a soft sound"))
     whole[at].left += sample
@@ -143,6 +186,16 @@ test "an organ's soft chords at an even level are a quiet passage" {
     second = time.to_int() else panic("that's a small number")
     40.0 * sounds.chord(chords[second % chords.size], 8, time)
   }) == only_quiet(0, 12 * real_rate)
+}
+
+test "at a drone's level too, notes that change are told from one that doesn't" {
+  peak = each(600.0, 2500.0)  // These are -38 and -25.4 dBFS.
+  (pitches, expected) =
+    each(([262.0, 392.0, 330.0], nothing), ([262.0; 3], only_lost(0, 120 * real_rate)))
+  expect stretches_of(time => {
+    second = time.to_int() else panic("that's a small number")
+    peak * sounds.chord([pitches[second % 3]], 1, time)
+  }, seconds: 120) == expected
 }
 
 test "mains hum and buzz are a lost input" {

@@ -41,12 +41,15 @@ EVENTS = [
     # Steady hiss at -45 dBFS is a quiet passage for 20 s, and dead air for 30 s.
     (7 * HOUR, 20 * RATE, noise(3 * RATE, 319)),
     (7 * HOUR + HOUR // 2, 30 * RATE, noise(3 * RATE, 319)),
+    # At -35 dBFS it's nothing for 119 s, and dead air for 120 s.
+    (7 * HOUR + 2400 * RATE, 119 * RATE, noise(3 * RATE, 1009)),
+    (7 * HOUR + 3000 * RATE, 120 * RATE, noise(3 * RATE, 1009)),
 ]
 
 EXPECTED = """\
 Checked 2027-11-06 22:00:00 to 2027-11-07 05:00:00 (1382400000 samples at 48000 Hz).
 
-6 incidents:
+7 incidents:
 #  Time                       Length       Probable kind                 Show                      Samples
 1  2027-11-06 23:00:00        0:00:02.083  stuck buffer of 1024 samples  Night Owls                172812345-172912346
 2  2027-11-07 00:00:00        0:00:42.000  dead air                      Slow Hours                345600000-347616000
@@ -54,8 +57,9 @@ Checked 2027-11-06 22:00:00 to 2027-11-07 05:00:00 (1382400000 samples at 48000 
 4  2027-11-07 01:30:00-05:00  0:05:00.000  canceling channels            Slow Hours                777600000-792000000
 5  2027-11-07 01:59:50-05:00  0:00:25.000  dead air                      Slow Hours / Dawn Chorus  863520000-864720000
 6  2027-11-07 04:30:00        0:00:30.000  dead air                      Dawn Chorus               1296000000-1297440000
+7  2027-11-07 04:50:00        0:02:00.000  dead air                      Dawn Chorus               1353600000-1359360000
 
-Recurring dead air, at 2 of 4 show changes, and 1 time elsewhere:
+Recurring dead air, at 2 of 4 show changes, and 2 times elsewhere:
   2027-11-07 00:00:00  Night Owls -> Slow Hours   #2
   2027-11-07 02:00:00  Slow Hours -> Dawn Chorus  #5
 
