@@ -178,6 +178,30 @@ test "it refuses input that it can't use" with scenarios {
   })
 }
 
+// Made-up frames of 384 bytes, with the first 100 bytes cut off.
+fn mp3_capture(frames: Size) -> List<u8> {
+  frame = concat([[0xff, 0xfb, 0x94, 0x00], encode(music(95))[..]])
+  copy List.filled_by(384 * frames, at => frame[at % 384])[100..]
+}
+
+test "M4A and untagged MP3 are refused, from a file or from standard input" with scenarios {
+  m4a = concat(["\u{0}\u{0}\u{0} ftypM4A ", encode(music(200))])
+  (input, format) = each((m4a, "M4A"), (mp3_capture(4), "MP3"))
+  expected = refused("the recording is in {format} format: decode it to raw samples first")
+  with_tool(() => {
+    scenarios.write_file("night", input)
+    expect run_command("night plan.csv {settings}") == expected
+    expect check_input(input) == expected
+  })
+}
+
+test "samples with only one or two MP3 headers in a row are scanned" with scenarios {
+  with_tool(() => {
+    outcome = check_input(mp3_capture(each(2, 3)) + encode(music(2000)))
+    expect outcome.exit_code == 0 and outcome.stdout.ends_with("No incidents.\n")
+  })
+}
+
 test "a recording that's cut off is reported on, and then flagged" with scenarios {
   with_tool(() => {
     outcome = check_input("12345")
