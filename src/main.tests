@@ -239,3 +239,11 @@ test "a slow pipe gives the same answer as a fast one" with scenarios {
     expect check_in_pieces("RIFF", 1) == check_input("RIFF")
   })
 }
+
+test "a slow pipe is refused as a fast one is" with scenarios {
+  input = each(concat(["1234ftyp"]), encode(music(900)) + mp3_capture(4))
+  with_tool(() => {
+    expect check_input(input).stderr.contains("decode it")
+    expect check_in_pieces(input, each(5, 401)) == check_input(input)
+  })
+}
