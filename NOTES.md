@@ -25,13 +25,13 @@
 - **Does a fault end when the recording does?** We take it to. So if the recording stops at a show
   change, a fault that's still going counts for that change, and likewise at the start. The
   alternative is to count neither.
-- **Should more formats be refused?** M4A, untagged MP3 and big-endian samples are read as healthy
+- **Should more formats be refused?** Big-endian samples, for one, are read as healthy
   noise, and get "No incidents". The alternative is to refuse a recording that's all loud noise.
 
 ## Rules that must always hold
 1. A stuck buffer is reported only when samples that aren't silent repeat exactly.
 2. An incident starts and ends on whole sample positions, which are the same however the input
-   arrives in chunks.
+   arrives in chunks. Nor does a refusal depend on the chunks.
 3. Silence that the schedule declares is never called dead air.
 4. Undeclared sound is dead air exactly where it holds steady for 5 s from a start below -50 dBFS,
    or for 30 s from a start below -40 dBFS, or where it's in a drone. A drone is 2 minutes or more
@@ -74,3 +74,7 @@
 - The schedule's rows and columns may be in any order, and other columns are ignored.
 - An empty recording is refused, and so is one that starts like a WAV, AIFF, FLAC, Ogg or tagged MP3
   file. One that ends in the middle of a sample gets its report, and then exits with 2.
+- A recording is refused as M4A if its fifth to eighth bytes are `ftyp`. It's refused as MP3 if
+  three headers of MPEG-1 or MPEG-2 Layer III follow each other, each where the frame before ends,
+  and the first starts in the first 4096 bytes. The third frame may be cut off. Raw samples that
+  happen to do that, such as `FF FB 94 00` over and over, are refused too.

@@ -56,10 +56,19 @@ fn scan(path: Path?, rate: pcm.Rate) -> Findings {
     }
   }
 
+  // Nor do they decide whether it's refused, which is for the format of its first bytes alone.
+  claim every io.reader_or_stdin(_) returned opened {
+    every contents: List<u8> {
+      if io.holds(opened.name, contents) and not (fails io.Error) {
+        succeeds == (pcm.file_format(contents.first_items(pcm.signature_bytes)) is none)
+      }
+    }
+  }
+
   var input = io.reader_or_stdin(path), listener = Scanner(rate)
   spec name = input.name
   _ = input.fill(pcm.signature_bytes)
-  if pcm.file_format(input.buffered()) is some(format) {
+  if pcm.file_format(input.buffered().first_items(pcm.signature_bytes)) is some(format) {
     fail refusal("the recording is in {format} format: decode it to raw samples first")
   }
 

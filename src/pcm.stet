@@ -1,4 +1,5 @@
 // Turns raw bytes, which arrive in chunks of any size, into stereo frames.
+import ./mp3
 
 // Frames in a second.
 pub type Rate = Int where 100 <= it <= 384_000, "must be from 100 to 384000"
@@ -45,10 +46,16 @@ pub fn decode(bytes: [u8]) -> List<Frame> {
 // Returns the format's name if the input starts as a common kind of audio file does. Compressed
 // sound would be read as healthy noise, whatever was in it.
 pub fn file_format(start: [u8]) -> Str? {
-  signatures.first_where(((magic, _)) => start.starts_with(magic))?.1
+  if signatures.first_where(((magic, _)) => start.starts_with(magic)) is some((_, format)) {
+    return format
+  }
+
+  if start.slice(4, 8) == "ftyp".bytes { return "M4A" }
+  if mp3.is_start_of_stream(start) { "MP3" } else { none }
 }
 
-pub const signature_bytes = 4
+// This many bytes are enough to tell any of the formats.
+pub const signature_bytes = mp3.signature_bytes
 
 const signatures: List<(Text, Text)> = [
   ("RIFF", "WAV"),
