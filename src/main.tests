@@ -178,6 +178,18 @@ test "it refuses input that it can't use" with scenarios {
   })
 }
 
+test "a schedule whose stray quotes swallow a declared silence is refused" with scenarios {
+  rows = """
+    2027-01-08 00:00,2027-01-08 01:00,show,"Night Owls
+    2027-01-08 00:00:02,2027-01-08 00:00:12,silence,Transmitter check
+    2027-01-08 01:00,2027-01-08 02:00,show,Twelve Inch"
+    """
+  with_tool(() => {
+    expect check_night(music(2000) + silence(10_000) + music(2000), rows)
+      == refused("line 2 of the schedule: a cell has a line break: look for a stray quote")
+  })
+}
+
 // Made-up frames of 384 bytes, with the first 100 bytes cut off.
 fn mp3_capture(frames: Size) -> List<u8> {
   frame = concat([[0xff, 0xfb, 0x94, 0x00], encode(music(95))[..]])
