@@ -59,6 +59,45 @@ test "a mistake is refused with its line" {
   expect read(each("", "start,end,title\n")) fails BadSchedule { line: 1, .. }
 }
 
+test "a quoted title can have commas and doubled quotes" {
+  plan = read_rows(`2027-01-07 22:00,2027-01-07 23:00,show,"Twelve, or 12"" Singles"`)
+  expect plan.shows.map(show => show.title) == [`Twelve, or 12" Singles`]
+}
+
+// A header, a blank row and three silences, after `gap` empty lines.
+fn with_cells(gap: Size, ending: Str, change: fn(edit List<List<Text>>)) -> Text {
+  var lines: List<List<Text>> = [["start", "end", "kind", "title", "notes"], ["", "", "", "", ""]]
+  for day in 1..=3 {
+    lines.push(["2027-01-0{day}", "2027-01-09", "silence", "A", ""])
+  }
+
+  change(edit lines)
+  ending.repeat(gap) + lines.map(cells => cells.join(",")).join(ending)
+}
+
+test "no pair of stray quotes loses a row" {
+  opens = (each(0..5), each(0..5))
+  closes = (each(0..5), each(0..5))
+  text = with_cells(0, each("\n", "\r\n"), (edit lines) => {
+    lines[opens.0][opens.1].insert(0, "\"")
+    lines[closes.0][closes.1].add("\"")
+  })
+
+  plan = read(text) catch _ { return }
+  expect plan.silences.size == 3
+}
+
+test "a line break in any cell is refused, with the line on which its row starts" {
+  (line, column, gap) = (each(0..5), each(0..5), each(0, 2))
+  (ending, before, after) = each(("\n", "", "\n"), ("\r\n", "\r\n", ""), ("\n", "", "\rx"))
+  text = with_cells(gap, ending, (edit lines) => {
+    lines[line][column] = "\"{before}{lines[line][column]}{after}\""
+  })
+
+  problem = "a cell has a line break: look for a stray quote"
+  expect read(text) fails BadSchedule { line: 1 + gap + line, problem }
+}
+
 test "the earliest and latest dates fit at the highest rate" {
   clock = Timeline(each("0001-01-01", "9999-12-31"), zone.Zone.new_utc(), 384_000)
   expect parse("start,end,kind,title\n0000-01-01,9999-12-31,show,A", clock).shows.size == 1
@@ -104,7 +143,7 @@ test "every row is read at the right samples, however the file is laid out" (
       written(end, not entry.in_utc),
       if entry.is_untidy { " {kind.upper_ascii()} " } else { kind },
       "\"A, {at}\"",
-      if entry.is_untidy { "\"two\nlines\"" } else { "" },
+      if entry.is_untidy { "\"a 12\"\" single\"" } else { "" },
     ])
   }
 
