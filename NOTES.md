@@ -72,6 +72,8 @@
   the start of its first part to the end of its last.
 - Times are whole seconds, and a date with no time means midnight.
 - The schedule's rows and columns may be in any order, and other columns are ignored.
+- A schedule is refused if any cell has a line break (LF or CR), even in the header, a blank row or
+  an ignored column. The message gives the line on which that row starts.
 - An empty recording is refused, and so is one that starts like a WAV, AIFF, FLAC, Ogg or tagged MP3
   file. One that ends in the middle of a sample gets its report, and then exits with 2.
 - A recording is refused as M4A if its fifth to eighth bytes are `ftyp`. It's refused as MP3 if

@@ -17,7 +17,8 @@ Build it with `stet release -o out/aircheck`, and then:
 - Times are in the machine's zone, or the one in `TZ`. In the hour that comes twice when the clocks
   go back, add the UTC offset, as in `2027-11-07 01:30-04:00`.
 
-The schedule is CSV. Shows can't overlap each other, but a silence can be anywhere.
+The schedule is CSV. Shows can't overlap each other, but a silence can be anywhere. A cell in
+quotes can have commas and doubled quotes, but no line break.
 
     start,end,kind,title
     2027-01-07 22:00,2027-01-08 00:00,show,Night Owls

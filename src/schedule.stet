@@ -95,6 +95,7 @@ fn rows_of(text: Str) -> List<Row> fails BadSchedule {
 
 fn read_csv(text: Str) -> List<Row> {
   var reader = csv.named_reader(text, ',')
+  refuse_line_breaks(reader.names, reader.line)
   reader.rename_columns(name => name.trim().lower_ascii())
   if not columns.all(name => reader.names.has(name)) {
     fail BadSchedule { line: 1, problem: "the header has to name the columns {columns.join(",")}" }
@@ -102,6 +103,8 @@ fn read_csv(text: Str) -> List<Row> {
 
   var rows = List<Row>()
   while reader.next() {
+    refuse_line_breaks(reader.row, reader.line)
+
     // A spreadsheet saves a blank row as a line of commas.
     if reader.row.all(value => value.is_blank()) { continue }
 
@@ -115,6 +118,13 @@ fn read_csv(text: Str) -> List<Row> {
   }
 
   rows
+}
+
+// CSV allows them in quotes, but then two stray quotes could swallow the rows between them.
+fn refuse_line_breaks(cells: [Text], line: Int) {
+  if cells.any(value => value.has('\n') or value.has('\r')) {
+    fail BadSchedule { line, problem: "a cell has a line break: look for a stray quote" }
+  }
 }
 
 fn cell(reader: csv.Reader, column: Str) -> Str {
