@@ -156,6 +156,58 @@ test "hum in a declared silence is no incident, however loud it is" with scenari
   })
 }
 
+// Checks 140 s of two shows, with silence between each pair of seconds in `gaps`.
+fn check_gaps(begins: Str, change: Str, ends: Str, gaps: [(Int, Int)]) -> CommandResult {
+  var night = music(140_000)
+  for (start, end) in gaps {
+    night[1000 * start..1000 * end].fill(Frame { left: 0, right: 0 })
+  }
+
+  check_night(night, "{begins},{change},show,Night Owls\n{change},{ends},show,Slow Hours")
+}
+
+test "an outage that lasts until the recording stops doesn't count for that change" with scenarios {
+  with_tool(() => {
+    outcome = check_gaps("2027-01-07 23:00", "2027-01-08 00:00:10", "2027-01-08 00:02:20", [
+      (5, 15),
+      (75, 140),
+    ])
+    expect outcome.exit_code == 1
+      and outcome.stdout.lines()[4..] == [
+        "1  2027-01-08 00:00:05  0:00:10.000  dead air       Night Owls / Slow Hours  5000-15000",
+        "2  2027-01-08 00:01:15  0:01:05.000  dead air       Slow Hours               75000-140000",
+      ]
+  })
+}
+
+fn check_early_gaps(gaps: [(Int, Int)]) -> CommandResult {
+  check_gaps("2027-01-08 00:00", "2027-01-08 00:02:10", "2027-01-08 01:00", gaps)
+}
+
+test "nor does one that began before the recording did" with scenarios {
+  with_tool(() => {
+    outcome = check_early_gaps([(0, 65), (125, 135)])
+    expect outcome.exit_code == 1
+      and outcome.stdout.lines()[4..] == [
+        "1  2027-01-08 00:00:00  0:01:05.000  dead air       Night Owls               0-65000",
+        "2  2027-01-08 00:02:05  0:00:10.000  dead air       Night Owls / Slow Hours  125000-135000",
+      ]
+  })
+}
+
+test "a fault that the recording cuts off still counts by its other end" with scenarios {
+  with_tool(() => {
+    expect check_early_gaps([(0, 10), (125, 140)]).stdout.lines()[4..] == [
+      "1  2027-01-08 00:00:00  0:00:10.000  dead air       Night Owls               0-10000",
+      "2  2027-01-08 00:02:05  0:00:15.000  dead air       Night Owls / Slow Hours  125000-140000",
+      "",
+      "Recurring dead air, at 2 of 2 show changes:",
+      "  2027-01-08 00:00:00  (no show) -> Night Owls   #1",
+      "  2027-01-08 00:02:10  Night Owls -> Slow Hours  #2",
+    ]
+  })
+}
+
 fn refused(message: Str) -> CommandResult {
   CommandResult { exit_code: 2, stderr: "aircheck: {message}\n" }
 }
