@@ -20,6 +20,8 @@ pub data Group {
   elsewhere: Size,            // how many symptoms of this kind weren't at any change
 }
 
+pub data Recording { length: Size, rate: Rate }
+
 spec fn is_rising(changes: [Int]) -> Bool {
   every at in 1..changes.size { changes[at - 1] < changes[at] }
 }
@@ -62,14 +64,25 @@ spec fn is_near_any(position: Int, changes: [Int], reach: Int) -> Bool {
   any change in changes { is_near(position, change, reach) }
 }
 
-// A symptom counts for the change where it starts, or failing that, the one where it ends.
-spec fn counts_for(span: Span, change: Int, changes: [Int], reach: Int) -> Bool {
-  position = if is_near_any(span.start, changes, reach) { span.start } else { span.end }
-  is_nearest(position, change, changes, reach)
+// A start in the recording's first 2 s doesn't count, and nor does an end in its last 2 s.
+spec fn starts_at_change(span: Span, changes: [Int], recording: Recording) -> Bool {
+  span.start > 2 * recording.rate and is_near_any(span.start, changes, 60 * recording.rate)
 }
 
-spec fn is_elsewhere(span: Span, changes: [Int], reach: Int) -> Bool {
-  not is_near_any(span.start, changes, reach) and not is_near_any(span.end, changes, reach)
+spec fn ends_at_change(span: Span, changes: [Int], recording: Recording) -> Bool {
+  recording.length - span.end > 2 * recording.rate
+    and is_near_any(span.end, changes, 60 * recording.rate)
+}
+
+// A symptom counts for the change where it starts, or failing that, the one where it ends.
+spec fn counts_for(span: Span, change: Int, changes: [Int], recording: Recording) -> Bool {
+  position = if starts_at_change(span, changes, recording) { span.start } else { span.end }
+  not is_elsewhere(span, changes, recording)
+    and is_nearest(position, change, changes, 60 * recording.rate)
+}
+
+spec fn is_elsewhere(span: Span, changes: [Int], recording: Recording) -> Bool {
+  not starts_at_change(span, changes, recording) and not ends_at_change(span, changes, recording)
 }
 
 spec fn has_fault_at(
@@ -77,10 +90,10 @@ spec fn has_fault_at(
   kind: Kind,
   change: Int,
   changes: [Int],
-  reach: Int,
+  recording: Recording,
 ) -> Bool {
   any fault in faults {
-    fault.kind == kind and counts_for(fault.extent(), change, changes, reach)
+    fault.kind == kind and counts_for(fault.extent(), change, changes, recording)
   }
 }
 
@@ -89,16 +102,16 @@ spec fn comes_up_at(
   kind: Kind,
   change: Int,
   changes: [Int],
-  reach: Int,
+  recording: Recording,
 ) -> Bool {
   any incident in found {
-    has_fault_at(incident.symptoms, kind, change, changes, reach)
+    has_fault_at(incident.symptoms, kind, change, changes, recording)
   }
 }
 
-spec fn recurs(found: [Incident], kind: Kind, changes: [Int], rate: Int) -> Bool {
-  faulty = changes.filter(change => comes_up_at(found, kind, change, changes, 60 * rate))
-  are_spread(faulty, 120 * rate)
+spec fn recurs(found: [Incident], kind: Kind, changes: [Int], recording: Recording) -> Bool {
+  faulty = changes.filter(change => comes_up_at(found, kind, change, changes, recording))
+  are_spread(faulty, 120 * recording.rate)
 }
 
 // Whether two of the changes are more than `length` apart.
@@ -110,44 +123,55 @@ spec fn are_spread(changes: [Int], length: Int) -> Bool {
 
 // Whether the group has just the changes at which its kind came up, each with just the incidents
 // that had it there, and counts the rest.
-spec fn is_exact(group: Group, found: [Incident], changes: [Int], reach: Int) -> Bool {
+spec fn is_exact(group: Group, found: [Incident], changes: [Int], recording: Recording) -> Bool {
   group.occasions.map(occasion => occasion.change)
-      == changes.filter(change => comes_up_at(found, group.kind, change, changes, reach))
+      == changes.filter(change => comes_up_at(found, group.kind, change, changes, recording))
     and (every occasion in group.occasions {
       is_rising(occasion.incidents.map(index => Int(index))) and every index: Size {
         occasion.incidents.has(index)
           == (index < found.size
-            and has_fault_at(found[index].symptoms, group.kind, occasion.change, changes, reach))
+            and has_fault_at(
+              found[index].symptoms,
+              group.kind,
+              occasion.change,
+              changes,
+              recording,
+            ))
       }
     })
     and group.elsewhere
-      == found.sum(incident => count_elsewhere(incident.symptoms, group.kind, changes, reach))
+      == found.sum(incident => count_elsewhere(incident.symptoms, group.kind, changes, recording))
 }
 
-spec fn count_elsewhere(faults: [Symptom], kind: Kind, changes: [Int], reach: Int) -> Int {
-  faults.count(fault => fault.kind == kind and is_elsewhere(fault.extent(), changes, reach))
+spec fn count_elsewhere(
+  faults: [Symptom],
+  kind: Kind,
+  changes: [Int],
+  recording: Recording,
+) -> Int {
+  faults.count(fault => fault.kind == kind and is_elsewhere(fault.extent(), changes, recording))
 }
 
 // This goes by symptoms, so that a long incident can't hide the dead air at each handover in it.
-pub fn recurring(found: [Incident], changes: [Int], rate: Rate) -> List<Group> {
+pub fn recurring(found: [Incident], changes: [Int], recording: Recording) -> List<Group> {
   proved require is_rising(changes)
 
   // A kind has one group if it came up at two changes over two minutes apart, and otherwise none.
   claim every kind: Kind {
-    result.count(listed => listed.kind == kind) == Int(recurs(found, kind, changes, rate))
+    result.count(listed => listed.kind == kind) == Int(recurs(found, kind, changes, recording))
   }
 
-  claim every listed in result { is_exact(listed, found, changes, 60 * rate) }
+  claim every listed in result { is_exact(listed, found, changes, recording) }
 
   var groups = List<Group>()
   for at, kind in Kind.all {
     invariant every one: Kind {
       groups.count(listed => listed.kind == one)
-        == Int(Int(one) < at and recurs(found, one, changes, rate))
+        == Int(Int(one) < at and recurs(found, one, changes, recording))
     }
 
-    candidate = group(kind, found, changes, reach_seconds * rate)
-    if candidate.outlasts(handover_seconds * rate) { groups.push(candidate) }
+    candidate = group(kind, found, changes, recording)
+    if candidate.outlasts(handover_seconds * recording.rate) { groups.push(candidate) }
   }
 
   groups
@@ -159,12 +183,12 @@ fn Group.outlasts(self, length: Int) -> Bool {
   @occasions.any(earlier => @occasions.any(later => later.change - earlier.change > length))
 }
 
-fn group(kind: Kind, found: [Incident], changes: [Int], reach: Int) -> Group {
-  claim result.kind == kind and is_exact(result, found, changes, reach)
+fn group(kind: Kind, found: [Incident], changes: [Int], recording: Recording) -> Group {
+  claim result.kind == kind and is_exact(result, found, changes, recording)
 
-  placed = found.map(incident => places(incident.symptoms, kind, changes, reach))
+  placed = found.map(incident => places(incident.symptoms, kind, changes, recording))
   prove every change: Int {
-    comes_up_at(found, kind, change, changes, reach) == any one in placed { one.has(change) }
+    comes_up_at(found, kind, change, changes, recording) == any one in placed { one.has(change) }
   }
 
   occasions = changes
@@ -174,14 +198,16 @@ fn group(kind: Kind, found: [Incident], changes: [Int], reach: Int) -> Group {
 }
 
 // The change that each symptom of this kind counts for, if any.
-fn places(faults: [Symptom], kind: Kind, changes: [Int], reach: Int) -> List<Int?> {
+fn places(faults: [Symptom], kind: Kind, changes: [Int], recording: Recording) -> List<Int?> {
   claim every change: Int {
-    result.has(change) == has_fault_at(faults, kind, change, changes, reach)
+    result.has(change) == has_fault_at(faults, kind, change, changes, recording)
   }
 
-  claim result.count(place => place is none) == count_elsewhere(faults, kind, changes, reach)
+  claim result.count(place => place is none) == count_elsewhere(faults, kind, changes, recording)
 
-  faults.filter(fault => fault.kind == kind).map(fault => change_at(fault.extent(), changes, reach))
+  faults
+    .filter(fault => fault.kind == kind)
+    .map(fault => change_at(fault.extent(), changes, recording))
 }
 
 fn indexes_with(change: Int, placed: [List<Int?>]) -> List<Size> {
@@ -199,13 +225,23 @@ fn indexes_with(change: Int, placed: [List<Int?>]) -> List<Size> {
 }
 
 // A symptom counts for one change at most, so that a single long fault doesn't seem to recur.
-fn change_at(span: Span, changes: [Int], reach: Int) -> Int? {
+fn change_at(span: Span, changes: [Int], recording: Recording) -> Int? {
   claim every change: Int {
-    (result == change) == counts_for(span, change, changes, reach)
+    (result == change) == counts_for(span, change, changes, recording)
   }
 
-  claim (result is none) == is_elsewhere(span, changes, reach)
+  claim (result is none) == is_elsewhere(span, changes, recording)
 
+  // Where the recording happened to stop never ties a fault to a change, and nor does its start.
+  claim if span.end >= recording.length and result is some(change) {
+    is_near(span.start, change, 60 * recording.rate)
+  }
+
+  claim if span.start <= 0 and result is some(change) {
+    is_near(span.end, change, 60 * recording.rate)
+  }
+
+  reach = reach_seconds * recording.rate
   nearest(span.start, changes, reach) else nearest(span.end, changes, reach)
 }
 

@@ -1,6 +1,7 @@
 import ./symptoms { Symptom }
 
 const rate = 100
+const night = Recording { length: 4000 * rate, rate }
 
 // Times here are in seconds.
 fn span(start: Int, end: Int) -> Span { Span { start: start * rate, end: end * rate } }
@@ -11,7 +12,7 @@ fn at(change: Int, indexes: List<Size>) -> Occasion {
 }
 
 fn groups(heard: [Symptom]) -> List<Group> {
-  recurring(incidents.find(heard, [], rate), [1000 * rate, 2000 * rate, 3000 * rate], rate)
+  recurring(incidents.find(heard, [], rate), [1000 * rate, 2000 * rate, 3000 * rate], night)
 }
 
 test "a change is the start or the end of a show, near the recording" {
@@ -46,27 +47,27 @@ test "a symptom between two close changes counts for the nearer, or else the ear
   changes = [1000 * rate, 1040 * rate, 2000 * rate]
   heard = [symptom(:stuck, 1020, 1030), symptom(:stuck, 1036, 1037), symptom(:stuck, 2000, 2001)]
   occasions = [at(1000, [0]), at(1040, [1]), at(2000, [2])]
-  expect recurring(incidents.find(heard, [], rate), changes, rate)
+  expect recurring(incidents.find(heard, [], rate), changes, night)
     == [Group { kind: :stuck, occasions, elsewhere: 0 }]
 }
 
 test "changes that are more than two minutes apart are two handovers" {
   (later, count) = each((1120, 0), (1121, 1))
   found = incidents.find([symptom(:stuck, 1000, 1001), symptom(:stuck, later, later + 1)], [], rate)
-  expect recurring(found, [1000 * rate, later * rate], rate).size == count
+  expect recurring(found, [1000 * rate, later * rate], night).size == count
 }
 
 test "one long outage isn't a pattern, though each show opens with a declared silence" {
   found =
     incidents.find([symptom(:dead_air, 500, 2500)], [span(1000, 1010), span(2000, 2010)], rate)
   expect found.size == 3
-  expect recurring(found, [1000 * rate, 2000 * rate, 3000 * rate], rate) == []
+  expect recurring(found, [1000 * rate, 2000 * rate, 3000 * rate], night) == []
 }
 
 test "silence that overruns its declaration counts for the change where it became dead air" {
   heard = [symptom(:dead_air, 700, 1200), symptom(:dead_air, 1700, 2500)]
   found = incidents.find(heard, [span(700, 1000), span(1700, 2000), span(2300, 2310)], rate)
-  expect recurring(found, [1000 * rate, 2000 * rate, 2300 * rate], rate)
+  expect recurring(found, [1000 * rate, 2000 * rate, 2300 * rate], night)
     == [Group { kind: :dead_air, occasions: [at(1000, [0]), at(2000, [1, 2])], elsewhere: 0 }]
 }
 
@@ -85,14 +86,14 @@ test "a single fault never recurs, whatever the schedule" (
   declared = silences.map(slot => slot.span())
   shows = (slots + silences).map(slot => Show { title: "A", span: slot.span() })
   found = incidents.find([Symptom { kind, span: fault.span() }], declared, rate)
-  expect recurring(found, positions(shows, 4000 * rate, rate), rate) == []
+  expect recurring(found, positions(shows, night.length, rate), night) == []
 }
 
 test "one incident isn't a pattern, though one show ends at :59 and the next starts at :00" {
   shows = [span(-900, 999), span(1000, 9000)].map(slot => Show { title: "A", span: slot })
   found = incidents.find([symptom(:stuck, 997, 998), symptom(:stuck, 1001, 1002)], [], rate)
   expect found.size == 1
-  expect recurring(found, positions(shows, 2000 * rate, rate), rate) == []
+  expect recurring(found, positions(shows, night.length, rate), night) == []
 }
 
 type Gap = Int where 0 <= it <= 120
@@ -104,5 +105,6 @@ test "nothing recurs in a night with one handover, if it takes up to two minutes
 ) {
   shows = [span(-900, 1000), span(1000 + gap, 9000)].map(slot => Show { title: "A", span: slot })
   heard = faults.map(((kind, offset, extra)) => symptom(kind, 1000 + offset, 1001 + offset + extra))
-  expect recurring(incidents.find(heard, [], rate), positions(shows, 2000 * rate, rate), rate) == []
+  expect recurring(incidents.find(heard, [], rate), positions(shows, night.length, rate), night)
+    == []
 }

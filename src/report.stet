@@ -1,6 +1,6 @@
 // Writes the engineer's report.
 import unicode
-import ./changeovers { Group }
+import ./changeovers { Group, Recording }
 import ./incidents { Incident }
 import ./quiet
 import ./scanner { Findings }
@@ -13,7 +13,8 @@ pub fn write(findings: Findings, found: [Incident], plan: Schedule, clock: Timel
   var sections: List<Text> = [heading(findings.length, clock), incident_table(found, plan, clock)]
 
   changes = changeovers.positions(plan.shows, findings.length, clock.rate)
-  for group in changeovers.recurring(found, changes, clock.rate) {
+  recording = Recording { length: findings.length, rate: clock.rate }
+  for group in changeovers.recurring(found, changes, recording) {
     sections.push(group_table(group, changes.size, plan, clock))
   }
 
