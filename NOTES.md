@@ -22,9 +22,6 @@
 - **Should scattered spells add up to a channel fault?** They do, so that a loose cable is found.
   But a very wide solo instrument can be called canceling, and sound that swaps sides a lost
   channel. The alternative is to let healthy sound between the spells count against them.
-- **Does a fault end when the recording does?** We take it to. So if the recording stops at a show
-  change, a fault that's still going counts for that change, and likewise at the start. The
-  alternative is to count neither.
 - **Should more formats be refused?** Big-endian samples, for one, are read as healthy
   noise, and get "No incidents". The alternative is to refuse a recording that's all loud noise.
 
@@ -68,7 +65,9 @@
 - A symptom that two incidents could take goes to the one that starts later.
 - Each start or end of a show is a show change. A symptom counts for one change at most: the nearest
   to its start, or if none is within a minute of that, to its end. A tie goes to the earlier change.
-- Dead air that declared silence splits is listed in parts, but is one symptom for that rule, from
+- A symptom's start doesn't count if it's 2 s or less from the recording's start, and nor does its
+  end if it's 2 s or less from the recording's end. If neither end counts, it's "elsewhere".
+- Dead air that declared silence splits is listed in parts, but is one symptom for those rules, from
   the start of its first part to the end of its last.
 - Times are whole seconds, and a date with no time means midnight.
 - The schedule's rows and columns may be in any order, and other columns are ignored.

@@ -56,7 +56,8 @@ Spells and runs add up if they're within 2 s of each other.
 Stuck buffers and clipping are placed to the sample, and the rest in steps of a tenth of a second.
 Symptoms within 5 s of each other are one incident, unless it would then have both dead air and
 declared silence in it. A kind recurs if it starts or ends within a minute of two show changes
-that are more than two minutes apart.
+that are more than two minutes apart. A start in the recording's first 2 s doesn't count, and nor
+does an end in its last 2 s.
 
 ## What's proved, and what's tested
 These are proved for every input on which the command gets as far as its report.

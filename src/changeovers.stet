@@ -8,6 +8,9 @@ import ./symptoms { Kind, Symptom }
 // A symptom is at a show change if it starts or ends this close to one.
 const reach_seconds = 60
 
+// A symptom that comes this close to an end of the recording may have gone on beyond it.
+const edge_seconds = 2
+
 // Changes this close are one handover, as when a show ends at 23:59 and the next starts at 00:00.
 const handover_seconds = 120
 
@@ -242,7 +245,9 @@ fn change_at(span: Span, changes: [Int], recording: Recording) -> Int? {
   }
 
   reach = reach_seconds * recording.rate
-  nearest(span.start, changes, reach) else nearest(span.end, changes, reach)
+  edge = edge_seconds * recording.rate
+  if span.start > edge and nearest(span.start, changes, reach) is some(change) { return change }
+  if span.end < recording.length - edge { nearest(span.end, changes, reach) } else { none }
 }
 
 fn nearest(position: Int, changes: [Int], reach: Int) -> Int? {

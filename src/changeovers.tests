@@ -71,6 +71,32 @@ test "silence that overruns its declaration counts for the change where it becam
     == [Group { kind: :dead_air, occasions: [at(1000, [0]), at(2000, [1, 2])], elsewhere: 0 }]
 }
 
+// The groups in a night that starts and stops at show changes, and has gaps at the two between.
+fn groups_with(dead_air: Span, silences: [Span] = []) -> List<Group> {
+  heard = symptoms.of_kind(:dead_air, [span(1000, 1010), span(2000, 2010), dead_air])
+  changes = [0, 1000 * rate, 2000 * rate, night.length]
+  recurring(incidents.find(heard, silences, rate), changes, night)
+}
+
+fn Group.counts(self) -> (Size, Size) { (@occasions.size, @elsewhere) }
+
+test "a start or an end counts only if it's more than 2 s inside the recording" {
+  (margin, counts) = each((0, (2, 1)), (2 * rate, (2, 1)), (2 * rate + 1, (3, 0)))
+  early = Span { start: margin, end: 500 * rate }
+  late = Span { start: 3000 * rate, end: night.length - margin }
+  expect groups_with(each(early, late)).map(found => found.counts()) == [counts]
+}
+
+test "dead air that's split goes by the start of its first part and the end of its last" {
+  (dead_air, silence, counts) = each(
+    (span(3000, 4000), span(3900, 3980), (2, 2)),
+    (span(3000, 4000), span(3990, 4000), (3, 0)),
+    (span(0, 500), span(20, 100), (2, 2)),
+    (span(0, 500), span(0, 10), (3, 0)),
+  )
+  expect groups_with(dead_air, [silence]).map(found => found.counts()) == [counts]
+}
+
 type Minute = Int where 0 <= it <= 30
 type Extra = Int where 0 <= it <= 70
 data Slot { start: Minute, minutes: Minute, seconds: Extra }
