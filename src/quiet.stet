@@ -177,8 +177,6 @@ pub fn Levels.stretches(self) -> Stretches {
         is_covered(position, result.lost)
       }
     }
-  } by {
-    silence_is_steady(@sounds)
   }
 
   // Sound that has stayed above -25 dBFS for half a minute is never dead air.
@@ -288,13 +286,5 @@ fn Rule.mark(self, sounds: [Sound], edit is_lost: [Bool]) {
 
     prove @is_met_by(sounds[start..start + count]) == is_steady(sounds, start, count, @ceiling)
     if @is_met_by(sounds[start..start + count]) { is_lost[start..start + count].fill(true) }
-  }
-}
-
-proof fn silence_is_steady(sounds: [Sound]) {
-  claim every start in 0..sounds.size - 49 {
-    if every sound in sounds[start..start + 50] { sound.power < inaudible } {
-      is_steady(sounds, start, 50, faint)
-    }
   }
 }
