@@ -1,29 +1,7 @@
 # Notes
 
 ## Open questions
-- **What is "raw"?** The spec names no format. We read signed 16-bit little-endian stereo, at a rate
-  that the engineer gives.
-- **What does a schedule look like?** The spec doesn't say. We read a CSV file of shows and declared
-  silences, each with a start and an end.
-- **How quiet, and for how long?** The spec gives no thresholds. Ours are guesses that haven't been
-  tried on a real station's output.
-- **Is a short spell of loud hiss a lost input?** Under 30 s of steady sound between -50 and -40 dBFS
-  could be a held note, so we list it as a quiet passage, and it doesn't change the exit code.
-- **Is a deliberate exact loop a fault?** A digital test tone, or a bar that's looped bit for bit,
-  can't be told from a stuck buffer, so it's reported as one.
-- **Is one lost channel a "lost input"?** We take it to be, and report it as a kind of its own.
-- **Should these faults be found?** Each gets "No incidents" today. Looser rules would find them,
-  and would flag some good sound too.
-  - A lost input that hums above -25 dBFS, or that ticks once a second or more.
-  - A lost input that flutters between silence and faint hiss. It's listed as a quiet passage.
-  - One lost channel that still hisses above -60 dBFS.
-  - A buffer that's stuck in one channel only, or that's longer than 2 s.
-  - Clipping just below full scale.
-- **Should scattered spells add up to a channel fault?** They do, so that a loose cable is found.
-  But a very wide solo instrument can be called canceling, and sound that swaps sides a lost
-  channel. The alternative is to let healthy sound between the spells count against them.
-- **Should more formats be refused?** Big-endian samples, for one, are read as healthy
-  noise, and get "No incidents". The alternative is to refuse a recording that's all loud noise.
+None.
 
 ## Rules that must always hold
 1. A stuck buffer is reported only when samples that aren't silent repeat exactly.
@@ -48,14 +26,17 @@
   dead air.
 - A drone's sound may change, if each part holds for 30 s. One window that's in no steady stretch
   starts its 2 minutes again.
-- A held, unchanging note or chord that's quiet enough can't be told from hum, and is called dead
-  air. So are slow chords that are much alike. Noise in a band of 100 Hz or less, other than
-  rumble, can pass for a quiet passage.
+- A held, unchanging note or chord that's quiet and long enough can't be told from hum, and is
+  called dead air. So are slow chords that are much alike. Noise in a band of 100 Hz or less, other
+  than rumble, can pass for a quiet passage.
 - A stretch is steady if its last window is within 10 dB of its first, and 92% of its windows are
   like the first in level and texture. Its first 5 s and its last 5 s have to be steady too. The
   other windows, such as ticks, count as dead air however loud they are: up to 0.4 s near an end,
   and 2.4 s in the middle of 30 s. Windows below -70 dBFS are all alike.
-- Clipping that happened upstream, and was then turned down, isn't found.
+- A digital test tone, or a bar that's looped bit for bit, is reported as a stuck buffer.
+- Healthy sound between the spells of a channel fault doesn't count against them, so that a loose
+  cable is found. So a very wide solo instrument can be called canceling, and sound that swaps
+  sides a lost channel.
 - Canceling is ignored below -50 dBFS.
 - Silence that overruns its declaration is dead air only if the overrun is 5 s or more.
 - A declared silence excuses only dead air and quiet passages. Dead air is never joined across one.

@@ -12,7 +12,7 @@ Build it with `stet release -o out/aircheck`, and then:
 
 - The recording is signed 16-bit little-endian stereo with no header, or `-` for standard input.
   It's taken as 48000 Hz unless you pass `--rate`, which may be from 100 to 384000. Decode any other
-  format first: not all are recognized, and the rest sound like healthy noise.
+  format first. WAV, AIFF, FLAC, Ogg, M4A and MP3 are recognized and refused.
 - `--start` is the time of its first sample.
 - Times are in the machine's zone, or the one in `TZ`. In the hour that comes twice when the clocks
   go back, add the UTC offset, as in `2027-11-07 01:30-04:00`.
@@ -59,19 +59,35 @@ declared silence in it. A kind recurs if it starts or ends within a minute of tw
 that are more than two minutes apart. A start in the recording's first 2 s doesn't count, and nor
 does an end in its last 2 s.
 
+## What "No incidents" leaves out
+These aren't found:
+- A lost input that hums or hisses above -25 dBFS, or above -40 dBFS for less than 2 minutes.
+- A lost input that ticks once a second or more.
+- A lost input that flutters between silence and faint hiss, or that hisses between -50 and
+  -40 dBFS for less than 30 s. At most it's listed as a quiet passage.
+- One lost channel that still hisses above -60 dBFS.
+- A buffer that's stuck in one channel only, or that's longer than 2 s.
+- Clipping just below full scale, or that happened upstream and was then turned down.
+- Any fault in a format that isn't recognized, such as big-endian samples, bare AAC or MPEG-2.5.
+  Those are read as healthy noise.
+
+The thresholds haven't been tried on a real station's output.
+
 ## What's proved, and what's tested
-These are proved for every input on which the command gets as far as its report.
+Apart from the row on refusals, these are proved for every input on which the command gets as far
+as its report.
 
 | Proved | Where the proof stops |
 |-|-|
 | The whole recording is scanned, and the findings depend only on its bytes and the rate. So the incidents' boundaries don't depend on how it arrives in chunks. | The file mustn't change while it's read. What's added to it meanwhile isn't scanned. |
+| Whether a recording is refused for its format depends only on its first bytes, and not on the chunks. | Recognizing each format, and that those bytes are enough, are only tested. The MP3 frames in the tests are made up. |
 | Where a stuck buffer is found, the input's samples repeat exactly at least three times, and they aren't silent: they span at least 64 values, and reach -70 dBFS. | That every one is found is only tested, against a search of every start and period. |
 | The dead air that's heard is exactly the steady stretches of 5 s from below -50 dBFS, those of 30 s from below -40, and any 2 minutes or more that are covered by those of 30 s from below -25. Any other 10 s below -40 dBFS is a quiet passage, and no sample is both. 5 s below -70 dBFS is always heard as dead air. | It counts whole windows of a tenth of a second, so a silence under 5.1 s can be missed. A steady stretch may have other sound in 8% of its windows. Measuring a window, and judging whether two are alike, are only tested, and those are what tell soft music from hiss. |
-| Each silence and show row of the schedule file is read at the samples that its times fall on, and none is added. Shows never overlap. | Splitting the CSV into rows, turning a time into seconds, and accepting a good schedule are only tested. |
+| Each silence and show row of the schedule file is read at the samples that its times fall on, and none is added. Shows never overlap. | Splitting the CSV into rows, refusing a line break in a cell, turning a time into seconds, and accepting a good schedule are only tested. |
 | An incident with dead air in it has no sample in a declared silence. A declaration hides no other symptom, and no undeclared 5 s of the dead air that was heard. | Leaving declared silence out of the quiet passages is only tested. |
 | The incidents have only dead air that was heard, with no sample of it repeated. Every other symptom that was heard is in them exactly once, and none is added. | Hearing clipping and channel faults is only tested, against a plain model. So is that the scan hears none of those other symptoms twice. |
 | An incident runs from the first sample of its symptoms to the last, and never goes more than 5 s without one. Two incidents are more than 5 s apart, unless joining them would put dead air and declared silence in one. The probable kind follows the rule in NOTES.md. | Which of two incidents gets a symptom that both could take is only tested. So is the order of the kinds. |
-| A kind is grouped if it comes up at two show changes more than two minutes apart, and only then. Its group has just those changes and their incidents, and counts its other symptoms. | That dead air which a declaration splits counts as one fault is only tested. So is printing the groups. |
+| A kind is grouped if it comes up at two show changes more than two minutes apart, and only then. Its group has just those changes and their incidents, and counts its other symptoms. A start in the recording's first 2 s, or an end in its last 2 s, counts for no change. | That dead air which a declaration splits counts as one fault is only tested. So are passing on the recording's length, and printing the groups. |
 | The shows that are looked up for a stretch of time are just those that were on during it. | That each row of the report looks up its own stretch is only tested. |
 
 It's proved that those findings, incidents and schedule are what the report is given. What it
