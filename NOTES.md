@@ -7,7 +7,7 @@ None.
 1. A stuck buffer is reported only when samples that aren't silent repeat exactly.
 2. An incident starts and ends on whole sample positions, which are the same however the input
    arrives in chunks. Nor does a refusal depend on the chunks.
-3. Silence that the schedule declares is never called dead air.
+3. Silence that the schedule or the grid declares is never called dead air.
 4. Undeclared sound is dead air exactly where it holds steady for 5 s from a start below -50 dBFS,
    or for 30 s from a start below -40 dBFS, or where it's in a drone. A drone is 2 minutes or more
    that are wholly covered by steady stretches of 30 s, each starting below -25 dBFS, and it's
@@ -16,8 +16,12 @@ None.
    -40 dBFS is a quiet passage until it has lasted 30 s. All of this is counted in whole windows
    of a tenth of a second, except that a drone's 2 minutes are counted in samples.
 5. No symptom is lost, repeated or made up when symptoms are joined: each is in exactly one
-   incident, apart from dead air that a declaration excuses.
+   incident, apart from dead air and stuck buffers that a declaration excuses.
 6. An incident is blamed only on the shows that were on while it lasted.
+7. With a grid, the report is exactly the one that its rows would give if they were written out
+   with dates, and the schedule's one-off changes were made.
+8. Two shows are never on at once, even when the clocks change.
+9. A tone hides only the stuck buffers that lie wholly within declared tone.
 
 ## Other rules
 - A block is silent unless a channel spans 64 sample values and reaches -70 dBFS. So a constant
@@ -33,7 +37,8 @@ None.
   like the first in level and texture. Its first 5 s and its last 5 s have to be steady too. The
   other windows, such as ticks, count as dead air however loud they are: up to 0.4 s near an end,
   and 2.4 s in the middle of 30 s. Windows below -70 dBFS are all alike.
-- A digital test tone, or a bar that's looped bit for bit, is reported as a stuck buffer.
+- A digital test tone, or a bar that's looped bit for bit, is reported as a stuck buffer, unless it's
+  wholly within declared tone. A declared tone that's quiet and long enough is still dead air.
 - Healthy sound between the spells of a channel fault doesn't count against them, so that a loose
   cable is found. So a very wide solo instrument can be called canceling, and sound that swaps
   sides a lost channel.
@@ -51,9 +56,18 @@ None.
 - Dead air that declared silence splits is listed in parts, but is one symptom for those rules, from
   the start of its first part to the end of its last.
 - Times are whole seconds, and a date with no time means midnight.
-- The schedule's rows and columns may be in any order, and other columns are ignored.
-- A schedule is refused if any cell has a line break (LF or CR), even in the header, a blank row or
+- The rows and columns of a schedule or a grid may be in any order, and other columns are ignored.
+  So is a `days` column in the schedule.
+- Either file is refused if any cell has a line break (LF or CR), even in the header, a blank row or
   an ignored column. The message gives the line on which that row starts.
+- In a grid, `daily` stands alone, a range has no spaces in it, and `Mon-Mon` is just Monday. Each
+  part of a time has two digits, so `9:00` is refused, and midnight is `00:00`, never `24:00`.
+- A weekly row's time means the first moment at which the clock shows that time or a later one. So a
+  row that ends in a repeated hour ends in its first pass, and one that spans it is an hour longer.
+- An hourly row doesn't start at a time that the clocks skip. Its days are those of each start, so
+  `Fri,*:59:53,*:00:03` runs into Saturday, and doesn't cover Friday's first 3 s.
+- Weekly shows that overlap are refused even if a one-off show replaces them that night.
+- Weekly shows that meet make a show change, even if they have the same title.
 - An empty recording is refused, and so is one that starts like a WAV, AIFF, FLAC, Ogg or tagged MP3
   file. One that ends in the middle of a sample gets its report, and then exits with 2.
 - A recording is refused as M4A if its fifth to eighth bytes are `ftyp`. It's refused as MP3 if
