@@ -1,4 +1,4 @@
-// Joins nearby symptoms into incidents, leaving out the silence that the schedule declares.
+// Joins nearby symptoms into incidents, leaving out the silence and tone that are declared.
 import ./pcm { Rate }
 import ./quiet
 import ./spans { Span, includes, is_clear_of, lies_within }
@@ -146,6 +146,11 @@ spec fn would_cover_silence(first: Incident, second: Incident, silences: [Span])
 
 spec fn has_dead_air(incident: Incident) -> Bool {
   any symptom in incident.symptoms { symptom.kind == :dead_air }
+}
+
+// Leaves out each stuck buffer that lies wholly within the tones, taken together.
+pub fn without_tones(heard: [Symptom], tones: [Span]) -> List<Symptom> {
+  heard.filter(symptom => not (symptom.kind == :stuck and symptom.span.is_covered_by(tones)))
 }
 
 pub fn find(heard: [Symptom], silences: [Span], rate: Rate) -> List<Incident> {

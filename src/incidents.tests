@@ -73,6 +73,20 @@ test "a declared silence excuses nothing else" {
   expect outline([symptom(:stuck, 100, 400)], [span(0, 3000)]) == [(:stuck, 100, 400)]
 }
 
+test "a tone hides a stuck buffer only if it covers every sample" {
+  tones = [span(500, 700), span(300, 500), span(650, 900), span(901, 1000)]
+  expect without_tones([symptom(:stuck, 300, 900), symptom(:stuck, 400, 450)], tones) == []
+
+  (start, end) = each((299, 900), (300, 901), (800, 1000), (0, 300))
+  heard = [symptom(:stuck, start, end)]
+  expect without_tones(heard, tones) == heard and without_tones(heard, []) == heard
+}
+
+test "a tone excuses nothing else" {
+  heard = Kind.all.map(kind => symptom(kind, 100, 700))
+  expect without_tones(heard, [span(0, 3000)]) == heard.filter(one => one.kind != :stuck)
+}
+
 type Second = Int where 0 <= it < 40
 data Stretch { start: Second, extra: Second }
 

@@ -13,7 +13,7 @@ import ./timeline { Timeline }
 // Finds dead air, stuck buffers, clipping and canceling channels in a station's recorded output.
 data Options {
   recording: cli.FileOrDash,  // raw signed 16-bit little-endian stereo, or - for standard input
-  schedule: cli.File,         // CSV with the columns start, end, kind (show or silence) and title
+  schedule: cli.File,         // CSV with start, end, kind (show, silence or tone) and title
   start: Text,                // the local time of the first sample, such as "2027-01-07 22:00"
   rate: pcm.Rate = 48_000,    // samples in a second, for each channel
 }
@@ -95,7 +95,11 @@ fn run(options: Options) -> u8 {
       and (any scan(path, rate) returned heard {
         path == options.recording.path() and rate == options.rate and heard == findings
       })
-      and found == incidents.find(findings.symptoms, plan.silences, options.rate)
+      and found == incidents.find(
+        incidents.without_tones(findings.symptoms, plan.tones),
+        plan.silences,
+        options.rate,
+      )
   }
 
   // Its shows are the schedule file's, and it calls none of that file's silences dead air.
@@ -118,7 +122,8 @@ fn run(options: Options) -> u8 {
   findings = scan(options.recording.path(), options.rate) catch io.Error(e) { fail refusal("{e}") }
   if findings.length == 0 { fail refusal("the recording is empty") }
 
-  found = incidents.find(findings.symptoms, plan.silences, options.rate)
+  faults = incidents.without_tones(findings.symptoms, plan.tones)
+  found = incidents.find(faults, plan.silences, options.rate)
   io.write_stdout(report.write(findings, found, plan, clock)) catch e {
     fail Failure { exit_code: output_lost, message: "the report is incomplete: {e}" }
   }

@@ -156,6 +156,25 @@ test "hum in a declared silence is no incident, however loud it is" with scenari
   })
 }
 
+test "tones that touch hide a stuck buffer, but one that overruns is reported whole"
+    with scenarios {
+  rows = """
+    {one_show}
+    2027-01-08 00:00:03,2027-01-08 00:00:05,tone,
+    2027-01-08 00:00:05,2027-01-08 00:00:07,tone,
+    2027-01-08 00:00:20,2027-01-08 00:00:24,tone,Line-up
+    """
+  block = music(7, seed: 5)
+  night = music(3000) + looped(block, 4000) + music(13_000) + looped(block, 4001) + music(5999)
+  with_tool(() => {
+    outcome = check_night(night, rows)
+    expect outcome.exit_code == 1
+      and outcome.stdout.lines()[4..] == [
+        "1  2027-01-08 00:00:20  0:00:04.001  stuck buffer of 7 samples  Night Owls  20000-24001",
+      ]
+  })
+}
+
 // Checks 140 s of two shows, with silence between each pair of seconds in `gaps`.
 fn check_gaps(begins: Str, change: Str, ends: Str, gaps: [(Int, Int)]) -> CommandResult {
   var night = music(140_000)

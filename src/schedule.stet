@@ -1,14 +1,15 @@
-// The program schedule: which show is on when, and when silence is intended.
+// The program schedule: which show is on when, and when silence or tone is intended.
 import csv
 import ./spans { Span }
 import ./timeline { Timeline }
 
 pub data Show { title: Text, span: Span }
 
-// Silences may overlap shows and each other.
+// Silences and tones may overlap shows and each other.
 pub data Schedule {
   shows: List<Show>,  // in order of time, and never two at once
   silences: List<Span>,
+  tones: List<Span> = [],
 }
 
 pub data BadSchedule { line: Int, problem: Text }
@@ -22,15 +23,15 @@ spec fn is_span_of(row: Row, span: Span, clock: Timeline) -> Bool {
   clock.is_at(row.start, span.start) and clock.is_at(row.end, span.end)
 }
 
-// Whether the silences are those of the rows, at the samples that their times fall on.
-spec fn has_silences_of(rows: [Row], silences: [Span], clock: Timeline) -> Bool {
+// Whether the spans are those of this kind's rows, at the samples that their times fall on.
+spec fn has_spans_of(rows: [Row], kind: Str, declared: [Span], clock: Timeline) -> Bool {
   (every row in rows {
-    if row.kind == "silence" {
-      any silence in silences { is_span_of(row, silence, clock) }
+    if row.kind == kind {
+      any span in declared { is_span_of(row, span, clock) }
     }
   })
-    and every silence in silences {
-      any row in rows { row.kind == "silence" and is_span_of(row, silence, clock) }
+    and every span in declared {
+      any row in rows { row.kind == kind and is_span_of(row, span, clock) }
     }
 }
 
@@ -49,11 +50,14 @@ spec fn has_shows_of(rows: [Row], shows: [Show], clock: Timeline) -> Bool {
     }
 }
 
-// Whether each row is a silence or a show of `plan`, at its own times, and `plan` has no others.
+// Whether each row is a silence, tone or show of `plan`, at its own times, and it has no others.
 pub spec fn is_schedule_in(text: Str, plan: Schedule, clock: Timeline) -> Bool {
   rows_of(text) returns rows
-    and (every row in rows { row.kind == "silence" or row.kind == "show" })
-    and has_silences_of(rows, plan.silences, clock)
+    and (every row in rows {
+      row.kind == "silence" or row.kind == "tone" or row.kind == "show"
+    })
+    and has_spans_of(rows, "silence", plan.silences, clock)
+    and has_spans_of(rows, "tone", plan.tones, clock)
     and has_shows_of(rows, plan.shows, clock)
 }
 
@@ -70,21 +74,23 @@ pub fn parse(text: Str, clock: Timeline) -> Schedule fails BadSchedule {
   }
 
   rows = rows_of(text)
-  var shows = List<(Int, Show)>(), silences = List<Span>()
+  var shows = List<(Int, Show)>(), silences = List<Span>(), tones = List<Span>()
   for at, row in rows {
-    invariant has_silences_of(rows[..at], silences, clock)
+    invariant has_spans_of(rows[..at], "silence", silences, clock)
+    invariant has_spans_of(rows[..at], "tone", tones, clock)
     invariant has_shows_of(rows[..at], shows.map(((_, show)) => show), clock)
 
     span = row.span(clock)
     match row.kind {
       "silence" => silences.push(span)
+      "tone" => tones.push(span)
       "show" if row.title.is_empty() => fail row.mistake("a show needs a title")
       "show" => shows.push((row.line, Show { title: row.title, span }))
-      else => fail row.mistake("the kind has to be show or silence")
+      else => fail row.mistake("the kind has to be show, silence or tone")
     }
   }
 
-  Schedule { shows: in_order(shows), silences }
+  Schedule { shows: in_order(shows), silences, tones }
 }
 
 fn rows_of(text: Str) -> List<Row> fails BadSchedule {

@@ -30,6 +30,13 @@ test "it reads a spreadsheet's rows, in any order" {
   expect read_rows("") == Schedule { shows: [], silences: [] }
 }
 
+test "a tone needs no title, and may overlap anything" {
+  hour = "2027-01-07 23:00,2027-01-08 00:00"
+  span = Span { start: 0, end: 3_600_000 }
+  expect read_rows("{hour},tone,\n{hour},show,A\n{hour},silence,\n{hour}, TONE ,Line-up")
+    == Schedule { shows: [Show { title: "A", span }], silences: [span], tones: [span, span] }
+}
+
 fn titles(start: Int, end: Int) -> List<Text> {
   read(sample).shows_during(Span { start, end }).map(show => show.title)
 }
@@ -48,7 +55,7 @@ fn complaint(rows: Str) -> Text {
 
 test "a mistake is refused with its line" {
   hour = "2027-01-07 22:00,2027-01-07 23:00"
-  expect complaint("{hour},talk,A") == "2: the kind has to be show or silence"
+  expect complaint("{hour},talk,A") == "2: the kind has to be show, silence or tone"
   expect complaint("{hour},show, ") == "2: a show needs a title"
   expect complaint("{hour},show,A\n\n{hour},show,B") == "4: this show overlaps the one on line 2"
   expect complaint("2027-01-07 22:00,2027-01-07 22:00,silence,")

@@ -51,6 +51,11 @@ pub fn Span.without(self, holes: [Span]) -> List<Span> {
   pieces
 }
 
+// Whether each of its positions is in one of `covers`, which may overlap, and be in any order.
+pub fn Span.is_covered_by(self, covers: [Span]) -> Bool {
+  @without(covers.filter(cover => cover.overlaps(self))).is_empty()
+}
+
 fn all_around(pieces: [Span], hole: Span) -> List<Span> {
   claim every at: Int { count_at(result, at) <= count_at(pieces, at) }
 
