@@ -1,6 +1,7 @@
 // Converts between the station's wall clock and positions in the recording.
 import zone { Zone }
 import ./pcm { Rate }
+import ./spans { Span }
 
 pub table BadTime | problem: Str {
   malformed       | "isn't a date and time such as 2027-01-07 22:00"
@@ -59,4 +60,53 @@ pub fn Timeline.time_at(self, position: Int) -> Text {
   moment = Moment.from_seconds(@start_seconds + position.floor_div(@rate))
   comes_twice = @local.to_moment(@local.to_local(moment)) is :ambiguous(_, _)
   @local.format(if comes_twice { "%F %T%:z" } else { "%F %T" }, moment)
+}
+
+// What a local clock shows, as seconds since it showed the start of 1970. Unlike a position, it
+// jumps when the clocks change.
+pub type WallTime = Int
+
+// No zone is further than this from UTC.
+const max_offset = 611_999
+
+// The offset from UTC at some second since 1970, and the first later one that may have another.
+data Era { offset: zone.OffsetSeconds, end: Int }
+
+fn Timeline.era_at(self, second: Int) -> Era {
+  moment = Moment.from_seconds(second)
+  change = @local.next_change(moment).map(next => next.micros().ceil_div(1_000_000))
+  Era { offset: @local.offset_at(moment).seconds, end: change else Int.max_value() }
+}
+
+// The first position at which the clock shows `time` or later. That's the first coming of a time
+// that comes twice, and the moment of the jump for one that's skipped.
+pub fn Timeline.first_reaching(self, time: WallTime) -> Int {
+  var second = time - max_offset
+  loop {
+    era = @era_at(second)
+    reached = max(second, time - era.offset)
+    if reached < era.end { return (reached - @start_seconds) * @rate }
+    second = era.end
+  }
+}
+
+// Each position at which the clock comes to `time`.
+pub fn Timeline.comings_of(self, time: WallTime) -> List<Int> {
+  var second = time - max_offset, comings = List<Int>()
+  while second <= time + max_offset {
+    era = @era_at(second)
+    coming = time - era.offset
+    if second <= coming < era.end { comings.push((coming - @start_seconds) * @rate) }
+    second = era.end
+  }
+
+  comings
+}
+
+// Bounds on the wall times during `span`, however the clocks change. They're about a week loose.
+pub fn Timeline.times_around(self, span: Span) -> Span {
+  Span {
+    start: @start_seconds + span.start.floor_div(@rate) - max_offset,
+    end: @start_seconds + span.end.floor_div(@rate) + max_offset + 1,
+  }
 }
