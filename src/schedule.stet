@@ -16,8 +16,11 @@ pub data BadSchedule { line: Int, problem: Text }
 
 const columns: List<Text> = ["start", "end", "kind", "title"]
 
-// One row's cells, without the spaces around them. `kind` is in lower case.
-data Row { line: Int, start: Text, end: Text, kind: Text, title: Text }
+// One row's cells, without the spaces around them. `kind` is in lower case. Only the weekly grid
+// uses `days`.
+pub data Row { line: Int, days: Text, start: Text, end: Text, kind: Text, title: Text }
+
+pub type Purpose = show | silence | tone
 
 spec fn is_span_of(row: Row, span: Span, clock: Timeline) -> Bool {
   clock.is_at(row.start, span.start) and clock.is_at(row.end, span.end)
@@ -52,7 +55,7 @@ spec fn has_shows_of(rows: [Row], shows: [Show], clock: Timeline) -> Bool {
 
 // Whether each row is a silence, tone or show of `plan`, at its own times, and it has no others.
 pub spec fn is_schedule_in(text: Str, plan: Schedule, clock: Timeline) -> Bool {
-  rows_of(text) returns rows
+  rows_of(text, columns) returns rows
     and (every row in rows {
       row.kind == "silence" or row.kind == "tone" or row.kind == "show"
     })
@@ -73,7 +76,7 @@ pub fn parse(text: Str, clock: Timeline) -> Schedule fails BadSchedule {
     }
   }
 
-  rows = rows_of(text)
+  rows = rows_of(text, columns)
   var shows = List<(Int, Show)>(), silences = List<Span>(), tones = List<Span>()
   for at, row in rows {
     invariant has_spans_of(rows[..at], "silence", silences, clock)
@@ -81,30 +84,28 @@ pub fn parse(text: Str, clock: Timeline) -> Schedule fails BadSchedule {
     invariant has_shows_of(rows[..at], shows.map(((_, show)) => show), clock)
 
     span = row.span(clock)
-    match row.kind {
-      "silence" => silences.push(span)
-      "tone" => tones.push(span)
-      "show" if row.title.is_empty() => fail row.mistake("a show needs a title")
-      "show" => shows.push((row.line, Show { title: row.title, span }))
-      else => fail row.mistake("the kind has to be show, silence or tone")
+    match row.purpose() {
+      :silence => silences.push(span)
+      :tone => tones.push(span)
+      :show => shows.push((row.line, Show { title: row.title, span }))
     }
   }
 
   Schedule { shows: in_order(shows), silences, tones }
 }
 
-fn rows_of(text: Str) -> List<Row> fails BadSchedule {
-  read_csv(text) catch csv.ParseError(e) {
+pub fn rows_of(text: Str, needed: [Text]) -> List<Row> fails BadSchedule {
+  read_csv(text, needed) catch csv.ParseError(e) {
     fail BadSchedule { line: e.line, problem: "{e.kind.message()}" }
   }
 }
 
-fn read_csv(text: Str) -> List<Row> {
+fn read_csv(text: Str, needed: [Text]) -> List<Row> {
   var reader = csv.named_reader(text, ',')
   refuse_line_breaks(reader.names, reader.line)
   reader.rename_columns(name => name.trim().lower_ascii())
-  if not columns.all(name => reader.names.has(name)) {
-    fail BadSchedule { line: 1, problem: "the header has to name the columns {columns.join(",")}" }
+  if not needed.all(name => reader.names.has(name)) {
+    fail BadSchedule { line: 1, problem: "the header has to name the columns {needed.join(",")}" }
   }
 
   var rows = List<Row>()
@@ -116,6 +117,7 @@ fn read_csv(text: Str) -> List<Row> {
 
     rows.push(Row {
       line: reader.line,
+      days: if needed.has("days") { cell(reader, "days") } else { "" },
       start: cell(reader, "start"),
       end: cell(reader, "end"),
       kind: cell(reader, "kind").lower_ascii(),
@@ -137,7 +139,17 @@ fn cell(reader: csv.Reader, column: Str) -> Str {
   (reader.get(column) else panic("the header has every column")).trim()
 }
 
-fn Row.mistake(self, problem: Str) -> BadSchedule { BadSchedule { line: @line, problem } }
+pub fn Row.mistake(self, problem: Str) -> BadSchedule { BadSchedule { line: @line, problem } }
+
+pub fn Row.purpose(self) -> Purpose {
+  match @kind {
+    "silence" => :silence
+    "tone" => :tone
+    "show" if @title.is_empty() => fail @mistake("a show needs a title")
+    "show" => :show
+    else => fail @mistake("the kind has to be show, silence or tone")
+  }
+}
 
 fn Row.span(self, clock: Timeline) -> Span {
   claim if succeeds { is_span_of(self, result, clock) }
@@ -149,7 +161,7 @@ fn Row.span(self, clock: Timeline) -> Span {
 }
 
 // Sorts shows that come with their line numbers, and refuses any that overlap.
-fn in_order(take shows: List<(Int, Show)>) -> List<Show> {
+pub fn in_order(take shows: List<(Int, Show)>) -> List<Show> {
   claim if succeeds { is_permutation(result, (old shows).map(((_, show)) => show)) }
   claim if succeeds {
     every at in 1..result.size { result[at - 1].span.end <= result[at].span.start }
@@ -159,12 +171,14 @@ fn in_order(take shows: List<(Int, Show)>) -> List<Show> {
   for at in 1..shows.size {
     (earlier_line, earlier) = shows[at - 1]
     (line, show) = shows[at]
-    if show.span.start < earlier.span.end {
-      fail BadSchedule { line, problem: "this show overlaps the one on line {earlier_line}" }
-    }
+    if show.span.start < earlier.span.end { fail overlap(line, earlier_line) }
   }
 
   shows.map(((_, show)) => show)
+}
+
+pub fn overlap(line: Int, earlier_line: Int) -> BadSchedule {
+  BadSchedule { line, problem: "this show overlaps the one on line {earlier_line}" }
 }
 
 pub fn Schedule.shows_during(self, span: Span) -> List<Show> {

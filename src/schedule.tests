@@ -37,6 +37,11 @@ test "a tone needs no title, and may overlap anything" {
     == Schedule { shows: [Show { title: "A", span }], silences: [span], tones: [span, span] }
 }
 
+test "a schedule's days are ignored, like any other column" {
+  row = "2027-01-07 23:00,2027-01-08 00:00,show,A"
+  expect read("days,start,end,kind,title\nweekends,{row}") == read_rows(row)
+}
+
 fn titles(start: Int, end: Int) -> List<Text> {
   read(sample).shows_during(Span { start, end }).map(show => show.title)
 }
