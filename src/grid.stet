@@ -1,7 +1,8 @@
 // The weekly grid: the shows, silences and tones that come back each week.
 import time
-import ./schedule { BadSchedule, Row, Show }
+import ./schedule { BadSchedule, Row, Schedule, Show }
 import ./spans { Span }
+import ./timeline { Timeline, WallTime }
 
 const hour = 3600
 const day = 24 * hour
@@ -106,4 +107,49 @@ fn parse_time(text: Str) -> Time? {
 
   parsed = try time.TimeOfDay.parse(digits)
   Time { second: parsed.ms_since_midnight() / 1000, is_hourly: after_star is not none }
+}
+
+// The rows as a schedule with dates would have them, each time that they're on during `window`.
+pub fn Grid.written_out(self, window: Span, clock: Timeline) -> Schedule {
+  mondays = mondays_around(clock.times_around(window))
+  Schedule {
+    shows: dated_shows(@shows, mondays, clock).filter(show => show.span.overlaps(window)),
+    silences: dated_slots(@silences, mondays, clock).filter(span => span.overlaps(window)),
+    tones: dated_slots(@tones, mondays, clock).filter(span => span.overlaps(window)),
+  }
+}
+
+const first_monday = 4 * day  // January 5, 1970
+
+// The start of each week whose rows could be on during these wall times.
+fn mondays_around(times: Span) -> List<WallTime> {
+  first = (times.start - day - first_monday).floor_div(week)
+  last = (times.end - first_monday).floor_div(week)
+  List.filled_by(last - first + 1, at => first_monday + (first + at) * week)
+}
+
+fn dated_shows(shows: [Show], mondays: [WallTime], clock: Timeline) -> List<Show> {
+  mondays.flat_map(monday => shows.filter_map(show => {
+    Show { title: show.title, span: try dated_span(show.span, monday, clock) }
+  }))
+}
+
+fn dated_slots(slots: [Slot], mondays: [WallTime], clock: Timeline) -> List<Span> {
+  mondays.flat_map(monday => slots.flat_map(slot => slot.dated(monday, clock)))
+}
+
+fn Slot.dated(self, monday: WallTime, clock: Timeline) -> List<Span> {
+  if @is_hourly {
+    length = @span.length() * clock.rate
+    return clock.comings_of(monday + @span.start).map(start => Span { start, end: start + length })
+  }
+
+  if dated_span(@span, monday, clock) is some(span) { [span] } else { [] }
+}
+
+// It's none if the clocks skip all of it.
+fn dated_span(span: Span, monday: WallTime, clock: Timeline) -> Span? {
+  start = clock.first_reaching(monday + span.start)
+  end = clock.first_reaching(monday + span.end)
+  if start < end { Span { start, end } } else { none }
 }
