@@ -181,6 +181,22 @@ pub fn overlap(line: Int, earlier_line: Int) -> BadSchedule {
   BadSchedule { line, problem: "this show overlaps the one on line {earlier_line}" }
 }
 
+// Each show of `changes` replaces these shows for just the time that it covers. The silences and
+// tones of both apply.
+pub fn Schedule.with_changes(self, changes: Schedule) -> Schedule {
+  kept = @shows.flat_map(show => show.apart_from(changes))
+  Schedule {
+    shows: (kept + changes.shows).sorted_by(show => show.span.start),
+    silences: @silences + changes.silences,
+    tones: @tones + changes.tones,
+  }
+}
+
+fn Show.apart_from(self, changes: Schedule) -> List<Show> {
+  taken = changes.shows_during(@span).map(show => show.span)
+  @span.without(taken).map(span => Show { title: @title, span })
+}
+
 pub fn Schedule.shows_during(self, span: Span) -> List<Show> {
   // A show is named if and only if it was on for some of the span.
   claim every show in result {
