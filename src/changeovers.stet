@@ -51,6 +51,12 @@ pub fn positions(shows: [Show], length: Size, rate: Rate) -> List<Int> {
   changes.filter(change => -reach <= change <= length + reach)
 }
 
+// The recording, each change that's within reach of it, and the sample on either side of those. A
+// show that isn't on during this makes no difference to the report.
+pub fn surroundings(length: Size, rate: Rate) -> Span {
+  Span { start: -reach_seconds * rate - 1, end: length + reach_seconds * rate + 1 }
+}
+
 spec fn is_near(position: Int, change: Int, reach: Int) -> Bool {
   change - reach <= position <= change + reach
 }

@@ -3,6 +3,8 @@ import cli
 import io
 import system
 import zone
+import ./changeovers
+import ./grid { Grid }
 import ./incidents
 import ./pcm
 import ./report
@@ -13,14 +15,16 @@ import ./timeline { Timeline }
 // Finds dead air, stuck buffers, clipping and canceling channels in a station's recorded output.
 data Options {
   recording: cli.FileOrDash,  // raw signed 16-bit little-endian stereo, or - for standard input
-  schedule: cli.File,         // CSV with start, end, kind (show, silence or tone) and title
+  schedule: cli.File?,        // CSV with start, end, kind (show, silence or tone) and title
+  weekly: cli.File?,          // CSV like SCHEDULE, with days and times for what repeats each week
   start: Text,                // the local time of the first sample, such as "2027-01-07 22:00"
   rate: pcm.Rate = 48_000,    // samples in a second, for each channel
-}
+} where schedule is not none or weekly is not none, "a SCHEDULE or a --weekly GRID is needed"
 
 Options is cli.Cli {
   recording as "RECORDING",
   schedule as "SCHEDULE",
+  weekly as "-w --weekly GRID",
   start as "-s --start TIME",
   rate as "-r --rate HZ"
 }
@@ -39,9 +43,32 @@ fn local_timeline(options: Options) -> Timeline {
   Timeline(options.start, local, options.rate) catch bad { fail refusal("--start {bad.problem}") }
 }
 
-fn read_schedule(path: Path, clock: Timeline) -> Schedule {
+fn read_schedule(file: cli.File?, clock: Timeline) -> Schedule {
+  claim if succeeds and file is some(named) {
+    any io.read_text(path, _) returned text {
+      path == named.path() and schedule.is_schedule_in(text, result, clock)
+    }
+  }
+
+  claim if succeeds and file is none { result == Schedule { shows: [], silences: [] } }
+
+  path = file?.path() else return Schedule { shows: [], silences: [] }
   text = io.read_text(path) catch e { fail refusal("{e}") }
   schedule.parse(text, clock) catch e { fail refusal("line {e.line} of the schedule: {e.problem}") }
+}
+
+fn read_grid(file: cli.File?) -> Grid? {
+  path = try file?.path()
+  contents = io.read(path) catch e { fail refusal("can't read the grid: {e}") }
+  grid.parse(contents) catch e { fail refusal("line {e.line} of the grid: {e.problem}") }
+}
+
+// What's meant to be on in and around a recording of this length.
+fn plan_for(weekly: Grid?, dated: Schedule, length: Size, clock: Timeline) -> Schedule {
+  claim if weekly is none { result == dated }
+
+  rows = weekly else return dated
+  rows.written_out(changeovers.surroundings(length, clock.rate), clock).with_changes(dated)
 }
 
 fn scan(path: Path?, rate: pcm.Rate) -> Findings {
@@ -102,10 +129,15 @@ fn run(options: Options) -> u8 {
       )
   }
 
-  // Its shows are the schedule file's, and it calls none of that file's silences dead air.
-  claim before report.write(_, found, plan, clock) {
-    (any io.read_text(path, _) returned text {
-      path == options.schedule.path() and schedule.is_schedule_in(text, plan, clock)
+  // Its plan is made from the two files, and it calls none of that plan's silences dead air.
+  claim before report.write(findings, found, plan, clock) {
+    (any read_schedule(schedule_file, read_by) returned dated {
+      any read_grid(grid_file) returned weekly {
+        identical(schedule_file, options.schedule)
+          and identical(grid_file, options.weekly)
+          and identical(read_by, clock)
+          and plan == plan_for(weekly, dated, findings.length, clock)
+      }
     }) and every incident in found { incidents.respects(incident, plan.silences) }
   }
 
@@ -116,12 +148,15 @@ fn run(options: Options) -> u8 {
 
   claim never uses Stdout except [io.write_stdout]
 
-  // The schedule is read first, so that a mistake in it doesn't waste a long scan.
+  // The schedule and the grid are read first, so that a mistake in them doesn't waste a long scan.
   clock = local_timeline(options)
-  plan = read_schedule(options.schedule.path(), clock)
+  dated = read_schedule(options.schedule, clock)
+  weekly = read_grid(options.weekly)
   findings = scan(options.recording.path(), options.rate) catch io.Error(e) { fail refusal("{e}") }
   if findings.length == 0 { fail refusal("the recording is empty") }
 
+  // A pipe's length is only known now.
+  plan = plan_for(weekly, dated, findings.length, clock)
   faults = incidents.without_tones(findings.symptoms, plan.tones)
   found = incidents.find(faults, plan.silences, options.rate)
   io.write_stdout(report.write(findings, found, plan, clock)) catch e {

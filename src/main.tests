@@ -249,6 +249,152 @@ test "it refuses input that it can't use" with scenarios {
   })
 }
 
+// Checks a recording against a grid with these rows.
+fn check_week(night: [Frame], rows: Str, arguments: Str) -> CommandResult {
+  scenarios.write_file("week.csv", "days,start,end,kind,title\n{rows}\n")
+  run_command("- {arguments} --weekly week.csv --rate 1000", input: encode(night))
+}
+
+test "a grid can stand in for the schedule, for a file or for standard input" with scenarios {
+  rows = """
+    Mon-Fri,22:00,00:00,show,Night Owls
+    Mon-Fri,00:00,02:00,show,Slow Hours
+    sat SUN Sat,00:00,02:00,show,Weekend
+    """
+  night = music(15_000) + silence(12_000) + music(5000)
+  with_tool(() => {
+    outcome = check_week(night, rows, "--start '2027-01-08 23:59:40'")
+    expect outcome == CommandResult {
+      exit_code: 1,
+      stdout: """
+        Checked 2027-01-08 23:59:40 to 2027-01-09 00:00:12 (32000 samples at 1000 Hz).
+
+        1 incident:
+        #  Time                 Length       Probable kind  Show                  Samples
+        1  2027-01-08 23:59:55  0:00:12.000  dead air       Night Owls / Weekend  15000-27000
+
+        """,
+    }
+
+    scenarios.write_file("night.raw", encode(night))
+    expect run_command("night.raw -w week.csv -s '2027-01-08 23:59:40' -r 1000") == outcome
+  })
+}
+
+test "a row's days are those on which it starts" with scenarios {
+  rows = """
+    Fri-Mon,23:00,03:00,show,Long Weekend
+    Tue-Thu,23:00,03:00,show,Midweek
+    Tue,01:00:05,01:00:15,silence,
+    Mon,01:00:15,01:00:30,silence,
+    """
+  with_tool(() => {
+    outcome = check_week(music(5000) + silence(20_000) + music(5000), rows, "-s '2027-01-12 01:00'")
+    expect outcome.exit_code == 1
+      and outcome.stdout.lines()[4..]
+        == ["1  2027-01-12 01:00:15  0:00:10.000  dead air       Long Weekend  15000-25000"]
+  })
+}
+
+test "the hourly pips are no incident" with scenarios {
+  rows = "daily,22:00,06:00,show,Overnight\nFri,*:59:53,*:00:03,tone,Pips"
+  night = music(4000) + looped(music(1000, seed: 5), 8000) + music(4000)
+  with_tool(() => {
+    friday = check_week(night, rows, "-s '2027-01-08 23:59:50'")
+    expect friday.exit_code == 0 and friday.stdout.lines()[2..] == ["No incidents."]
+    expect check_week(night, rows, "-s '2027-01-09 23:59:50'").stdout.contains("stuck buffer")
+  })
+}
+
+test "a tone is left out before symptoms are joined, and excuses no dead air" with scenarios {
+  rows = "daily,03:00,06:00,show,Dawn Chorus\ndaily,04:00,04:01,tone,Line-up"
+  night =
+    music(5000) + silence(6000) + looped(music(7, seed: 5), 8000) + silence(6000) + music(5000)
+  with_tool(() => {
+    outcome = check_week(night, rows, "-s '2027-01-08 04:00'")
+    expect outcome.exit_code == 1
+      and outcome.stdout.lines()[4..] == [
+        "1  2027-01-08 04:00:05  0:00:06.000  dead air       Dawn Chorus  5000-11000",
+        "2  2027-01-08 04:00:19  0:00:06.000  dead air       Dawn Chorus  19000-25000",
+      ]
+  })
+}
+
+test "a one-off show moves the show changes, and the grid's silence still applies" with scenarios {
+  rows = """
+    Thu,22:00,00:01,show,Night Owls
+    Fri,00:01,03:00,show,Slow Hours
+    daily,*:00:40,*:00:50,silence,
+    """
+  special = "start,end,kind,title\n2027-01-08 00:00:10,2027-01-08 00:02:20,show,Election Special"
+  night = music(7000)
+    + silence(6000)
+    + music(27_000)
+    + silence(10_000)
+    + music(88_000)
+    + silence(6000)
+    + music(6000)
+  with_tool(() => {
+    scenarios.write_file("special.csv", special)
+    outcome = check_week(night, rows, "special.csv -s 2027-01-08")
+    expect outcome.exit_code == 1
+      and outcome.stdout.lines()[4..] == [
+        "1  2027-01-08 00:00:07  0:00:06.000  dead air       Night Owls / Election Special  7000-13000",
+        "2  2027-01-08 00:02:18  0:00:06.000  dead air       Election Special / Slow Hours  138000-144000",
+        "",
+        "Recurring dead air, at 2 of 2 show changes:",
+        "  2027-01-08 00:00:10  Night Owls -> Election Special  #1",
+        "  2027-01-08 00:02:20  Election Special -> Slow Hours  #2",
+      ]
+  })
+}
+
+test "weekly shows that are just outside the recording still make show changes" with scenarios {
+  rows = """
+    Sun,23:00,23:59,show,A minute before
+    Sun,23:59:30,23:59:40,show,Before
+    Mon,00:02:20,00:02:30,show,After
+    Mon,00:03:10,01:00,show,A minute after
+    """
+  night = music(3000) + silence(6000) + music(112_000) + silence(6000) + music(3000)
+  with_tool(() => {
+    expect check_week(night, rows, "-s 2027-01-11").stdout.lines()[7..] == [
+      "Recurring dead air, at 2 of 6 show changes:",
+      "  2027-01-10 23:59:40  Before -> (no show)  #1",
+      "  2027-01-11 00:02:20  (no show) -> After   #2",
+    ]
+  })
+}
+
+test "a bad grid is refused before the recording is opened" with scenarios {
+  (rows, message) = each(
+    (
+      "Mon,01:00,04:00,show,Slow Hours\nSun,22:00,02:00,show,Night Owls",
+      "line 2 of the grid: this show overlaps the one on line 3",
+    ),
+    (
+      "daily,22:00,06:00,show,Overnight\ndaily,*:59:53,*:00:03,tone,Pips\nWed,04:00,04:00,silence,Check",
+      "line 4 of the grid: the end is the same as the start",
+    ),
+  )
+  with_tool(() => {
+    expect check_week(music(3000), rows, "-s 2027-01-08") == refused(message)
+    expect run_command("missing.raw plan.csv -w week.csv {settings}") == refused(message)
+  })
+}
+
+test "it needs a schedule or a grid, and each one that's named has to be there" with scenarios {
+  with_tool(() => {
+    neither = run_command("good.raw {settings}")
+    expect neither.exit_code == 2 and neither.stdout == ""
+    expect neither.stderr.contains("a SCHEDULE or a --weekly GRID is needed")
+    expect run_command("good.raw plan.csv -w x {settings}")
+      == refused("can't read the grid: \"x\": no such file or folder")
+    expect check_week(music(3000), "", "x -s 2027-01-08")
+      == refused("\"x\": no such file or folder")
+  })
+}
+
 test "a schedule whose stray quotes swallow a declared silence is refused" with scenarios {
   rows = """
     2027-01-08 00:00,2027-01-08 01:00,show,"Night Owls
