@@ -148,9 +148,32 @@ spec fn has_dead_air(incident: Incident) -> Bool {
   any symptom in incident.symptoms { symptom.kind == :dead_air }
 }
 
+// Whether it's a stuck buffer, and each of its samples is in one of the tones.
+spec fn is_declared_tone(symptom: Symptom, tones: [Span]) -> Bool {
+  symptom.kind == :stuck and every at in symptom.span.start..symptom.span.end {
+    any tone in tones { tone.start <= at < tone.end }
+  }
+}
+
 // Leaves out each stuck buffer that lies wholly within the tones, taken together.
 pub fn without_tones(heard: [Symptom], tones: [Span]) -> List<Symptom> {
-  heard.filter(symptom => not (symptom.kind == :stuck and symptom.span.is_covered_by(tones)))
+  claim result == heard.filter(symptom => not is_declared_tone(symptom, tones))
+
+  // No other kind of fault is hidden, and nor is one that has a sample outside every tone.
+  claim every symptom in heard {
+    every at in symptom.span.start..symptom.span.end {
+      if symptom.kind != :stuck or spans.count_at(tones, at) == 0 { result.has(symptom) }
+    }
+  }
+
+  var faults = List<Symptom>()
+  for at, symptom in heard {
+    invariant faults == heard[..at].filter(one => not is_declared_tone(one, tones))
+
+    if not (symptom.kind == :stuck and symptom.span.is_covered_by(tones)) { faults.push(symptom) }
+  }
+
+  faults
 }
 
 pub fn find(heard: [Symptom], silences: [Span], rate: Rate) -> List<Incident> {

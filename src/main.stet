@@ -10,6 +10,7 @@ import ./pcm
 import ./report
 import ./scanner { Findings, Scanner }
 import ./schedule { Schedule }
+import ./spans { Span }
 import ./timeline { Timeline }
 
 // Finds dead air, stuck buffers, clipping and canceling channels in a station's recorded output.
@@ -51,6 +52,7 @@ fn read_schedule(file: cli.File?, clock: Timeline) -> Schedule {
   }
 
   claim if succeeds and file is none { result == Schedule { shows: [], silences: [] } }
+  claim if succeeds { schedule.are_in_order(result.shows) }
 
   path = file?.path() else return Schedule { shows: [], silences: [] }
   text = io.read_text(path) catch e { fail refusal("{e}") }
@@ -58,6 +60,13 @@ fn read_schedule(file: cli.File?, clock: Timeline) -> Schedule {
 }
 
 fn read_grid(file: cli.File?) -> Grid? {
+  claim if succeeds { (result is none) == (file is none) }
+  claim if succeeds and file is some(named) and result is some(rows) {
+    any io.read(path, _) returned contents {
+      path == named.path() and grid.is_grid_in(contents, rows)
+    }
+  }
+
   path = try file?.path()
   contents = io.read(path) catch e { fail refusal("can't read the grid: {e}") }
   grid.parse(contents) catch e { fail refusal("line {e.line} of the grid: {e.problem}") }
@@ -66,6 +75,18 @@ fn read_grid(file: cli.File?) -> Grid? {
 // What's meant to be on in and around a recording of this length.
 fn plan_for(weekly: Grid?, dated: Schedule, length: Size, clock: Timeline) -> Schedule {
   claim if weekly is none { result == dated }
+  claim if schedule.are_in_order(dated.shows) { schedule.are_in_order(result.shows) }
+
+  // It has the grid's rows from over a minute before the recording to over a minute after it.
+  claim if weekly is some(rows) {
+    any window: Span {
+      window.start < -60 * clock.rate
+        and window.end > length + 60 * clock.rate
+        and any written: Schedule {
+          rows.is_written_in(written, window, clock) and schedule.is_changed(written, dated, result)
+        }
+    }
+  }
 
   rows = weekly else return dated
   rows.written_out(changeovers.surroundings(length, clock.rate), clock).with_changes(dated)
@@ -140,6 +161,9 @@ fn run(options: Options) -> u8 {
       }
     }) and every incident in found { incidents.respects(incident, plan.silences) }
   }
+
+  // Two shows are never on at once.
+  claim before report.write(_, _, plan, _) { schedule.are_in_order(plan.shows) }
 
   // Nothing is printed but that report.
   claim before io.write_stdout(printed) {

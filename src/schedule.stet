@@ -1,6 +1,6 @@
 // The program schedule: which show is on when, and when silence or tone is intended.
 import csv
-import ./spans { Span }
+import ./spans { Span, includes, is_clear_of, lies_within }
 import ./timeline { Timeline }
 
 pub data Show { title: Text, span: Span }
@@ -142,6 +142,14 @@ fn cell(reader: csv.Reader, column: Str) -> Str {
 pub fn Row.mistake(self, problem: Str) -> BadSchedule { BadSchedule { line: @line, problem } }
 
 pub fn Row.purpose(self) -> Purpose {
+  claim if succeeds {
+    @kind == match result {
+      :show => "show"
+      :silence => "silence"
+      :tone => "tone"
+    }
+  }
+
   match @kind {
     "silence" => :silence
     "tone" => :tone
@@ -181,18 +189,97 @@ pub fn overlap(line: Int, earlier_line: Int) -> BadSchedule {
   BadSchedule { line, problem: "this show overlaps the one on line {earlier_line}" }
 }
 
-// Each show of `changes` replaces these shows for just the time that it covers. The silences and
-// tones of both apply.
-pub fn Schedule.with_changes(self, changes: Schedule) -> Schedule {
-  kept = @shows.flat_map(show => show.apart_from(changes))
-  Schedule {
-    shows: (kept + changes.shows).sorted_by(show => show.span.start),
-    silences: @silences + changes.silences,
-    tones: @tones + changes.tones,
+// Whether the shows are in order of time, and never two at once.
+pub spec fn are_in_order(shows: [Show]) -> Bool {
+  every j in 0..shows.size {
+    every i in 0..j { shows[i].span.end <= shows[j].span.start }
   }
 }
 
+spec fn is_on(at: Int, shows: [Show]) -> Bool {
+  any show in shows { includes(show.span, at) }
+}
+
+// Whether `part` is a whole stretch of `show` in which none of `changes` is on.
+spec fn is_left_of(part: Show, show: Show, changes: [Show]) -> Bool {
+  part.title == show.title
+    and lies_within(part.span, show.span)
+    and is_clear_of(part.span, changes.map(change => change.span))
+    and (part.span.start == show.span.start or is_on(part.span.start - 1, changes))
+    and (part.span.end == show.span.end or is_on(part.span.end, changes))
+}
+
+// Whether `plan` has just the one-off shows, what's left of the weekly ones, and all the rest.
+pub spec fn is_changed(weekly: Schedule, changes: Schedule, plan: Schedule) -> Bool {
+  (every part: Show {
+    plan.shows.has(part)
+      == (changes.shows.has(part)
+        or any show in weekly.shows { is_left_of(part, show, changes.shows) })
+  })
+    and plan.silences == weekly.silences + changes.silences
+    and plan.tones == weekly.tones + changes.tones
+}
+
+// Each show of `changes` replaces these shows for just the time that it covers. The silences and
+// tones of both apply.
+pub fn Schedule.with_changes(self, changes: Schedule) -> Schedule {
+  claim is_changed(self, changes, result)
+  claim if are_in_order(@shows) and are_in_order(changes.shows) { are_in_order(result.shows) }
+
+  kept = left_of(@shows, changes)
+  prove every part in kept {
+    every change in changes.shows { are_apart(part, change) }
+  }
+
+  shows = by_start(kept + changes.shows)
+  Schedule { shows, silences: @silences + changes.silences, tones: @tones + changes.tones }
+}
+
+spec fn are_apart(a: Show, b: Show) -> Bool {
+  a.span.end <= b.span.start or b.span.end <= a.span.start
+}
+
+fn by_start(shows: [Show]) -> List<Show> {
+  claim is_permutation(result, shows)
+  claim if every j in 0..shows.size {
+    every i in 0..j { are_apart(shows[i], shows[j]) }
+  } {
+    are_in_order(result)
+  }
+
+  sorted = shows.sorted_by(show => show.span.start)
+  proof permutation_all_pairs(sorted, shows, (a, b) => are_apart(a, b))
+  sorted
+}
+
+fn left_of(shows: [Show], changes: Schedule) -> List<Show> {
+  claim every part: Show {
+    result.has(part) == any show in shows { is_left_of(part, show, changes.shows) }
+  }
+
+  claim if are_in_order(shows) { are_in_order(result) }
+
+  var kept = List<Show>()
+  for at, show in shows {
+    invariant every part: Show {
+      kept.has(part) == any done in shows[..at] { is_left_of(part, done, changes.shows) }
+    }
+
+    invariant if are_in_order(shows) {
+      are_in_order(kept)
+        and every part in kept { at > 0 and part.span.end <= shows[at - 1].span.end }
+    }
+
+    kept.append(show.apart_from(changes))
+  }
+
+  kept
+}
+
 fn Show.apart_from(self, changes: Schedule) -> List<Show> {
+  claim every part: Show { result.has(part) == is_left_of(part, self, changes.shows) }
+  claim are_in_order(result)
+
   taken = changes.shows_during(@span).map(show => show.span)
   @span.without(taken).map(span => Show { title: @title, span })
 }

@@ -32,6 +32,12 @@ pub spec fn is_clear_of(span: Span, others: [Span]) -> Bool {
   every other in others { span.end <= other.start or other.end <= span.start }
 }
 
+// Whether each end of `piece` is an end of `whole`, or touches a hole.
+pub spec fn is_bounded_by(piece: Span, whole: Span, holes: [Span]) -> Bool {
+  (piece.start == whole.start or any hole in holes { hole.end == piece.start })
+    and (piece.end == whole.end or any hole in holes { hole.start == piece.end })
+}
+
 // The parts of a span that are outside every hole. The holes may overlap, and be in any order.
 pub fn Span.without(self, holes: [Span]) -> List<Span> {
   claim every piece in result { lies_within(piece, self) and is_clear_of(piece, holes) }
@@ -46,18 +52,40 @@ pub fn Span.without(self, holes: [Span]) -> List<Span> {
     }
   }
 
+  // The pieces are in order, and each is as long as it can be.
+  claim are_separate(result)
+  claim every piece in result { is_bounded_by(piece, self, holes) }
+
   var pieces: List<Span> = [self]
-  for hole in holes { pieces = all_around(pieces, hole) }
+  for hole in holes {
+    invariant are_separate(pieces)
+    invariant every piece in pieces { is_bounded_by(piece, self, holes) }
+
+    pieces = all_around(pieces, hole)
+  }
+
   pieces
 }
 
 // Whether each of its positions is in one of `covers`, which may overlap, and be in any order.
 pub fn Span.is_covered_by(self, covers: [Span]) -> Bool {
-  @without(covers.filter(cover => cover.overlaps(self))).is_empty()
+  claim result == every at in @start..@end { is_covered(at, covers) }
+
+  near = covers.filter(cover => cover.overlaps(self))
+  gaps = @without(near)
+  prove every at in @start..@end {
+    is_covered(at, covers)
+      or lies_within(Span { start: at, end: at + 1 }, self)
+        and is_clear_of(Span { start: at, end: at + 1 }, near)
+  }
+
+  prove every gap in gaps { not is_covered(gap.start, covers) }
+  gaps.is_empty()
 }
 
 fn all_around(pieces: [Span], hole: Span) -> List<Span> {
   claim every at: Int { count_at(result, at) <= count_at(pieces, at) }
+  claim if are_separate(pieces) { are_separate(result) }
 
   pieces.flat_map(piece => piece.around(hole))
 }

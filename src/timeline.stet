@@ -69,10 +69,35 @@ pub type WallTime = Int
 // No zone is further than this from UTC.
 const max_offset = 611_999
 
+// What the zone's clocks show in this second since 1970. The bounds are those of a Moment.
+spec fn Timeline.wall_time_in(self, second: Int) -> Int {
+  moment = Moment.from_seconds(max(-576_460_752_304, min(second, 576_460_752_303)))
+  second + @local.offset_at(moment).seconds
+}
+
+pub spec fn Timeline.wall_time(self, position: Int) -> Int {
+  @wall_time_in(@start_seconds + position.floor_div(@rate))
+}
+
+// Whether `position` is the first at which the clock shows `time` or later.
+pub spec fn Timeline.first_reaches(self, time: Int, position: Int) -> Bool {
+  @wall_time(position) >= time and every earlier: Int {
+    if earlier < position { @wall_time(earlier) < time }
+  }
+}
+
+// Whether `position` starts a second in which the clock shows `time`.
+pub spec fn Timeline.comes_to(self, time: Int, position: Int) -> Bool {
+  position % @rate == 0 and @wall_time(position) == time
+}
+
 // The offset from UTC at some second since 1970, and the first later one that may have another.
 data Era { offset: zone.OffsetSeconds, end: Int }
 
 fn Timeline.era_at(self, second: Int) -> Era {
+  claim second < result.end
+  claim every later in second..result.end { @wall_time_in(later) == later + result.offset }
+
   moment = Moment.from_seconds(second)
   change = @local.next_change(moment).map(next => next.micros().ceil_div(1_000_000))
   Era { offset: @local.offset_at(moment).seconds, end: change else Int.max_value() }
@@ -81,8 +106,14 @@ fn Timeline.era_at(self, second: Int) -> Era {
 // The first position at which the clock shows `time` or later. That's the first coming of a time
 // that comes twice, and the moment of the jump for one that's skipped.
 pub fn Timeline.first_reaching(self, time: WallTime) -> Int {
+  claim @first_reaches(time, result)
+
   var second = time - max_offset
   loop {
+    invariant every earlier: Int {
+      if earlier < second { @wall_time_in(earlier) < time }
+    }
+
     era = @era_at(second)
     reached = max(second, time - era.offset)
     if reached < era.end { return (reached - @start_seconds) * @rate }
@@ -92,8 +123,15 @@ pub fn Timeline.first_reaching(self, time: WallTime) -> Int {
 
 // Each position at which the clock comes to `time`.
 pub fn Timeline.comings_of(self, time: WallTime) -> List<Int> {
+  claim every position: Int { result.has(position) == @comes_to(time, position) }
+
   var second = time - max_offset, comings = List<Int>()
   while second <= time + max_offset {
+    invariant every position: Int {
+      comings.has(position)
+        == (@comes_to(time, position) and @start_seconds + position.floor_div(@rate) < second)
+    }
+
     era = @era_at(second)
     coming = time - era.offset
     if second <= coming < era.end { comings.push((coming - @start_seconds) * @rate) }
@@ -105,6 +143,18 @@ pub fn Timeline.comings_of(self, time: WallTime) -> List<Int> {
 
 // Bounds on the wall times during `span`, however the clocks change. They're about a week loose.
 pub fn Timeline.times_around(self, span: Span) -> Span {
+  claim every position: Int {
+    if position >= span.start { @wall_time(position) >= result.start }
+  }
+
+  claim every position: Int {
+    if position >= span.start - 86_400 * @rate { @wall_time(position) >= result.start - 86_400 }
+  }
+
+  claim every position: Int {
+    if position <= span.end { @wall_time(position) < result.end }
+  }
+
   Span {
     start: @start_seconds + span.start.floor_div(@rate) - max_offset,
     end: @start_seconds + span.end.floor_div(@rate) + max_offset + 1,
