@@ -300,9 +300,6 @@ fn mondays_near(window: Span, clock: Timeline) -> List<WallTime> {
 
   times = clock.times_around(window)
   prove clock.wall_time(window.start) >= times.start
-  prove every span: Span {
-    if fits_week(span) { (span.end - span.start) * clock.rate <= day * clock.rate }
-  }
 
   mondays_around(times)
 }

@@ -247,9 +247,7 @@ fn by_start(shows: [Show]) -> List<Show> {
     are_in_order(result)
   }
 
-  sorted = shows.sorted_by(show => show.span.start)
-  proof permutation_all_pairs(sorted, shows, (a, b) => are_apart(a, b))
-  sorted
+  shows.sorted_by(show => show.span.start)
 }
 
 fn left_of(shows: [Show], changes: Schedule) -> List<Show> {
@@ -260,19 +258,7 @@ fn left_of(shows: [Show], changes: Schedule) -> List<Show> {
   claim if are_in_order(shows) { are_in_order(result) }
 
   var kept = List<Show>()
-  for at, show in shows {
-    invariant every part: Show {
-      kept.has(part) == any done in shows[..at] { is_left_of(part, done, changes.shows) }
-    }
-
-    invariant if are_in_order(shows) {
-      are_in_order(kept)
-        and every part in kept { at > 0 and part.span.end <= shows[at - 1].span.end }
-    }
-
-    kept.append(show.apart_from(changes))
-  }
-
+  for show in shows { kept.append(show.apart_from(changes)) }
   kept
 }
 

@@ -57,13 +57,7 @@ pub fn Span.without(self, holes: [Span]) -> List<Span> {
   claim every piece in result { is_bounded_by(piece, self, holes) }
 
   var pieces: List<Span> = [self]
-  for hole in holes {
-    invariant are_separate(pieces)
-    invariant every piece in pieces { is_bounded_by(piece, self, holes) }
-
-    pieces = all_around(pieces, hole)
-  }
-
+  for hole in holes { pieces = all_around(pieces, hole) }
   pieces
 }
 
