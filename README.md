@@ -9,7 +9,9 @@ minute, or up to 40 seconds if the whole night is faulty.
 Build it with `stet release -o out/aircheck`, and then:
 
     out/aircheck night.raw schedule.csv --start "2027-01-07 22:00"
+    out/aircheck night.raw --weekly week.csv --start "2027-01-07 22:00"
 
+- It needs a schedule, a weekly grid (`--weekly` or `-w`), or both.
 - The recording is signed 16-bit little-endian stereo with no header, or `-` for standard input.
   It's taken as 48000 Hz unless you pass `--rate`, which may be from 100 to 384000. Decode any other
   format first. WAV, AIFF, FLAC, Ogg, M4A and MP3 are recognized and refused.
@@ -17,14 +19,38 @@ Build it with `stet release -o out/aircheck`, and then:
 - Times are in the machine's zone, or the one in `TZ`. In the hour that comes twice when the clocks
   go back, add the UTC offset, as in `2027-11-07 01:30-04:00`.
 
-The schedule is CSV. Shows can't overlap each other, but a silence can be anywhere. A cell in
-quotes can have commas and doubled quotes, but no line break.
+The schedule is CSV. Each row is a `show`, a `silence` or a `tone`. Shows need a title and can't
+overlap each other, but a silence or a tone can be anywhere. A cell in quotes can have commas and
+doubled quotes, but no line break.
 
     start,end,kind,title
     2027-01-07 22:00,2027-01-08 00:00,show,Night Owls
     2027-01-08 00:00,2027-01-08 03:00,show,Slow Hours
     2027-01-08 03:00,2027-01-08 06:00,show,Dawn Chorus
     2027-01-08 04:00,2027-01-08 04:30,silence,Transmitter check
+
+A declared silence is never called dead air. A stuck buffer is left out if every sample of it is in
+declared tone, and otherwise it's reported whole. A tone excuses nothing else.
+
+The grid is read by the same rules, and has what repeats each week:
+
+    days,start,end,kind,title
+    Mon-Fri,22:00,02:00,show,Night Owls
+    Sun Wed,04:00,04:30,silence,Transmitter check
+    daily,*:59:53,*:00:03,tone,Pips
+
+- `days` are those on which the row starts: `daily`, or three-letter names and ranges with spaces
+  between them, in any letter case. A range may wrap, as `Fri-Mon` does.
+- Times are local, `HH:MM` or `HH:MM:SS`, from 00:00 to 23:59:59. An end before the start is on the
+  next day, and one that equals it is refused.
+- A silence or a tone may be hourly, with `*:MM` or `*:MM:SS` for both times. An end before the
+  start is then in the next hour.
+- When the clocks change, a time that comes twice means its first coming, and a skipped one means
+  the moment of the jump. A row that's left with no length is dropped for that day. An hourly row
+  starts whenever the clock shows its start, and keeps its usual length.
+- Shows that overlap anywhere in the week are refused, whichever night is checked.
+- With both files, a show in the schedule replaces weekly shows for just the time that it covers.
+  The silences and tones of both apply.
 
 A report looks like this. A sample range leaves out its end.
 
@@ -67,6 +93,7 @@ These aren't found:
   -40 dBFS for less than 30 s. At most it's listed as a quiet passage.
 - One lost channel that still hisses above -60 dBFS.
 - A buffer that's stuck in one channel only, or that's longer than 2 s.
+- A buffer that really is stuck, but only during declared tone. Nor is a missing tone noticed.
 - Clipping just below full scale, or that happened upstream and was then turned down.
 - Any fault in a format that isn't recognized, such as big-endian samples, bare AAC or MPEG-2.5.
   Those are read as healthy noise.
@@ -83,14 +110,18 @@ as its report.
 | Whether a recording is refused for its format depends only on its first bytes, and not on the chunks. | Recognizing each format, and that those bytes are enough, are only tested. The MP3 frames in the tests are made up. |
 | Where a stuck buffer is found, the input's samples repeat exactly at least three times, and they aren't silent: they span at least 64 values, and reach -70 dBFS. | That every one is found is only tested, against a search of every start and period. |
 | The dead air that's heard is exactly the steady stretches of 5 s from below -50 dBFS, those of 30 s from below -40, and any 2 minutes or more that are covered by those of 30 s from below -25. Any other 10 s below -40 dBFS is a quiet passage, and no sample is both. 5 s below -70 dBFS is always heard as dead air. | It counts whole windows of a tenth of a second, so a silence under 5.1 s can be missed. A steady stretch may have other sound in 8% of its windows. Measuring a window, and judging whether two are alike, are only tested, and those are what tell soft music from hiss. |
-| Each silence and show row of the schedule file is read at the samples that its times fall on, and none is added. Shows never overlap. | Splitting the CSV into rows, refusing a line break in a cell, turning a time into seconds, and accepting a good schedule are only tested. |
-| An incident with dead air in it has no sample in a declared silence. A declaration hides no other symptom, and no undeclared 5 s of the dead air that was heard. | Leaving declared silence out of the quiet passages is only tested. |
-| The incidents have only dead air that was heard, with no sample of it repeated. Every other symptom that was heard is in them exactly once, and none is added. | Hearing clipping and channel faults is only tested, against a plain model. So is that the scan hears none of those other symptoms twice. |
+| Each silence, tone and show row of the schedule file is read at the samples that its times fall on, and none is added. | Splitting the CSV into rows, refusing a line break in a cell, turning a time into seconds, and accepting a good schedule are only tested. |
+| Each row of the grid applies on each of its days in every week, by the rules for when the clocks change, from over a minute before the recording to over a minute after it. Nothing is added. | Reading a cell's days or time, accepting a good grid and the messages for a bad one are only tested. The zone's offsets are taken on trust. That the whole report equals the one from a schedule with dates is only tested. |
+| The shows are just the schedule's, and the longest stretches of weekly shows that those leave, under their own titles. Two shows are never on at once. The silences and tones of both files all apply. | |
+| Tones hide just the stuck buffers that have every sample in some declared tone. All other symptoms are passed on unchanged, to be joined and grouped. | |
+| An incident with dead air in it has no sample in a silence that either file declares. A silence hides no other symptom, and no undeclared 5 s of the dead air that was heard. | Leaving declared silence out of the quiet passages is only tested. |
+| The incidents have only dead air that was heard, with no sample of it repeated. Every other symptom that was heard, and that no tone hides, is in them exactly once, and none is added. | Hearing clipping and channel faults is only tested, against a plain model. So is that the scan hears none of those other symptoms twice. |
 | An incident runs from the first sample of its symptoms to the last, and never goes more than 5 s without one. Two incidents are more than 5 s apart, unless joining them would put dead air and declared silence in one. The probable kind follows the rule in NOTES.md. | Which of two incidents gets a symptom that both could take is only tested. So is the order of the kinds. |
 | A kind is grouped if it comes up at two show changes more than two minutes apart, and only then. Its group has just those changes and their incidents, and counts its other symptoms. A start in the recording's first 2 s, or an end in its last 2 s, counts for no change. | That dead air which a declaration splits counts as one fault is only tested. So are passing on the recording's length, and printing the groups. |
 | The shows that are looked up for a stretch of time are just those that were on during it. | That each row of the report looks up its own stretch is only tested. |
 
 It's proved that those findings, incidents and schedule are what the report is given. What it
-prints from them, and the exit codes, are only tested. All the tests use made-up sound, and one
-pipes a whole night through the built program. Overflow and indexes are checked at run time where
-they aren't proved.
+prints from them, and the exit codes, are only tested. All the tests use made-up sound. One pipes a
+whole night through the built program, and another compares its reports from random grids with those
+from the same rows with dates, for up to eight days and across changes of the clocks. Overflow and
+indexes are checked at run time where they aren't proved.

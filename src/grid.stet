@@ -270,6 +270,7 @@ fn mondays_near(window: Span, clock: Timeline) -> List<WallTime> {
     every i in 0..j { result[i] + week <= result[j] }
   }
 
+  // No week is left out in which a show, or else a silence or tone, is on during the window.
   claim every span: Span {
     every dated: Span {
       every monday: Int {
@@ -304,6 +305,7 @@ fn mondays_near(window: Span, clock: Timeline) -> List<WallTime> {
   mondays_around(times)
 }
 
+// A week's last row may run on for most of a day after it.
 fn mondays_around(times: Span) -> List<WallTime> {
   claim every monday: Int {
     result.has(monday) == (is_monday(monday) and times.start - week - day < monday <= times.end)
