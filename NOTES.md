@@ -1,13 +1,17 @@
 # Notes
 
 ## Open questions
-None.
+- Should time that wasn't recorded be reported during a declared silence? The ticket for `--until`
+  has it run all the way to TIME as dead air, but rule 3 says that declared silence is never called
+  that. Rule 3 is kept: the silence is cut out, and each part of 5 s or more that's left is an
+  incident. So a logger that quits for a declared silence which lasts until TIME gets no incident.
 
 ## Rules that must always hold
 1. A stuck buffer is reported only when samples that aren't silent repeat exactly.
 2. An incident starts and ends on whole sample positions, which are the same however the input
    arrives in chunks. Nor does a refusal depend on the chunks.
-3. Silence that the schedule or the grid declares is never called dead air.
+3. Silence that the schedule or the grid declares is never called dead air, even if it wasn't
+   recorded.
 4. Undeclared sound is dead air exactly where it holds steady for 5 s from a start below -50 dBFS,
    or for 30 s from a start below -40 dBFS, or where it's in a drone. A drone is 2 minutes or more
    that are wholly covered by steady stretches of 30 s, each starting below -25 dBFS, and it's
@@ -22,6 +26,8 @@ None.
    with dates, and the schedule's one-off changes were made.
 8. Two shows are never on at once, even when the clocks change.
 9. A tone hides only the stuck buffers that lie wholly within declared tone.
+10. `--until` changes nothing that's reported about the sound that was recorded.
+11. No sample that was recorded is ever called "not recorded".
 
 ## Other rules
 - A block is silent unless a channel spans 64 sample values and reaches -70 dBFS. So a constant
@@ -55,6 +61,8 @@ None.
   end if it's 2 s or less from the recording's end. If neither end counts, it's "elsewhere".
 - Dead air that declared silence splits is listed in parts, but is one symptom for those rules, from
   the start of its first part to the end of its last.
+- The 744 hours that `--until` allows are hours that pass, whatever the clocks do. So 31 days by
+  the calendar are refused if the clocks go back in them.
 - Times are whole seconds, and a date with no time means midnight.
 - The rows and columns of a schedule or a grid may be in any order, and other columns are ignored.
   So is a `days` column in the schedule.
