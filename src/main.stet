@@ -137,7 +137,7 @@ fn scan(path: Path?, rate: pcm.Rate) -> Findings {
 
 fn run(options: Options) -> u8 {
   // The report is of the scan's own findings, at the rate that was asked for.
-  claim before report.write(findings, found, plan, clock) {
+  claim before report.write(findings, found, _, plan, clock) {
     clock.rate == options.rate
       and clock.is_at(options.start, 0)
       and (any scan(path, rate) returned heard {
@@ -151,7 +151,7 @@ fn run(options: Options) -> u8 {
   }
 
   // Its plan is made from the two files, and it calls none of that plan's silences dead air.
-  claim before report.write(findings, found, plan, clock) {
+  claim before report.write(findings, found, _, plan, clock) {
     (any read_schedule(schedule_file, read_by) returned dated {
       any read_grid(grid_file) returned weekly {
         identical(schedule_file, options.schedule)
@@ -163,7 +163,7 @@ fn run(options: Options) -> u8 {
   }
 
   // Two shows are never on at once.
-  claim before report.write(_, _, plan, _) { schedule.are_in_order(plan.shows) }
+  claim before report.write(_, _, _, plan, _) { schedule.are_in_order(plan.shows) }
 
   // Nothing is printed but that report.
   claim before io.write_stdout(printed) {
@@ -183,7 +183,7 @@ fn run(options: Options) -> u8 {
   plan = plan_for(weekly, dated, findings.length, clock)
   faults = incidents.without_tones(findings.symptoms, plan.tones)
   found = incidents.find(faults, plan.silences, options.rate)
-  io.write_stdout(report.write(findings, found, plan, clock)) catch e {
+  io.write_stdout(report.write(findings, found, [], plan, clock)) catch e {
     fail Failure { exit_code: output_lost, message: "the report is incomplete: {e}" }
   }
 

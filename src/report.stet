@@ -1,16 +1,24 @@
 // Writes the engineer's report.
 import unicode
 import ./changeovers { Group, Recording }
+import ./gaps { Gap }
 import ./incidents { Incident }
 import ./quiet
 import ./scanner { Findings }
-import ./schedule { Schedule }
+import ./schedule { Schedule, Show }
 import ./spans { Span }
 import ./symptoms { Symptom }
 import ./timeline { Timeline }
 
-pub fn write(findings: Findings, found: [Incident], plan: Schedule, clock: Timeline) -> Text {
-  var sections: List<Text> = [heading(findings.length, clock), incident_table(found, plan, clock)]
+pub fn write(
+  findings: Findings,
+  found: [Incident],
+  missing: [Gap],
+  plan: Schedule,
+  clock: Timeline,
+) -> Text {
+  var sections: List<Text> = [heading(findings.length, clock)]
+  sections.push(incident_table(found, missing, plan, clock))
 
   changes = changeovers.positions(plan.shows, findings.length, clock.rate)
   recording = Recording { length: findings.length, rate: clock.rate }
@@ -30,8 +38,9 @@ fn heading(length: Size, clock: Timeline) -> Text {
   "Checked {clock.time_at(0)} to {clock.time_at(length)} ({length} samples at {clock.rate} Hz).\n"
 }
 
-fn incident_table(found: [Incident], plan: Schedule, clock: Timeline) -> Text {
-  if found.is_empty() { return "No incidents.\n" }
+fn incident_table(found: [Incident], missing: [Gap], plan: Schedule, clock: Timeline) -> Text {
+  count = found.size + missing.size
+  if count == 0 { return "No incidents.\n" }
 
   var rows: List<List<Text>> = [["#", "Time", "Length", "Probable kind", "Show", "Samples"]]
   for at, incident in found {
@@ -44,7 +53,12 @@ fn incident_table(found: [Incident], plan: Schedule, clock: Timeline) -> Text {
     }
   }
 
-  "{found.size.with_noun("incident", "incidents")}:\n{unicode.format_table(rows, [:right])}"
+  for at, gap in missing {
+    number = "{found.size + at + 1}"
+    rows.push(row(number, gap.span, "dead air (not recorded)", titles_of(gap.shows), clock))
+  }
+
+  "{count.with_noun("incident", "incidents")}:\n{unicode.format_table(rows, [:right])}"
 }
 
 fn group_table(group: Group, change_count: Size, plan: Schedule, clock: Timeline) -> Text {
@@ -95,8 +109,9 @@ fn description(symptom: Symptom) -> Text {
   "{symptom.kind.label} of {period} samples"
 }
 
-fn titles(plan: Schedule, span: Span) -> Text {
-  shows = plan.shows_during(span)
+fn titles(plan: Schedule, span: Span) -> Text { titles_of(plan.shows_during(span)) }
+
+fn titles_of(shows: [Show]) -> Text {
   if shows.is_empty() { "(no show)" } else { shows.map(show => show.title).join(" / ") }
 }
 

@@ -1,11 +1,15 @@
 import zone
-import ./schedule { Show }
 
-fn report_of(heard: [Symptom], title: Str = "Owls", show_end: Int = 9000) -> Text {
+fn report_of(
+  heard: [Symptom],
+  title: Str = "Owls",
+  show_end: Int = 9000,
+  missing: [Gap] = [],
+) -> Text {
   clock = Timeline("2027-01-07 23:00", zone.Zone.new_utc(), 1000) catch _ { panic("that's a time") }
   plan = Schedule { shows: [Show { title, span: Span { start: 0, end: show_end } }], silences: [] }
   findings = Findings { length: 280_000, stray_bytes: 0, symptoms: heard, quiet_passages: [] }
-  write(findings, incidents.find(heard, [], 1000), plan, clock)
+  write(findings, incidents.find(heard, [], 1000), missing, plan, clock)
 }
 
 fn clipping(start: Int) -> Symptom {
@@ -33,6 +37,29 @@ test "faults that recur at show changes are grouped" {
     "  2027-01-07 23:00:00  (no show) -> Owls  #1",
     "  2027-01-07 23:03:09  Owls -> (no show)  #2, #3",
   ]
+}
+
+const two_gaps: List<Gap> = [
+  Gap {
+    span: Span { start: 280_000, end: 300_000 },
+    shows: [Show { title: "Larks", span: Span { start: 290_000, end: 300_000 } }],
+  },
+  Gap { span: Span { start: 360_000, end: 90_000_000 }, shows: [] },
+]
+
+test "missing time is counted, and numbered after what was heard" {
+  expect report_of([clipping(10_000)], missing: two_gaps).lines()[2..] == [
+    "3 incidents:",
+    "#  Time                 Length        Probable kind            Show       Samples",
+    "1  2027-01-07 23:00:10  0:00:00.010   clipping                 (no show)  10000-10010",
+    "2  2027-01-07 23:04:40  0:00:20.000   dead air (not recorded)  Larks      280000-300000",
+    "3  2027-01-07 23:06:00  24:54:00.000  dead air (not recorded)  (no show)  360000-90000000",
+  ]
+}
+
+test "missing time doesn't make dead air recur, though it starts at a show change" {
+  heard = [Symptom { kind: :dead_air, span: Span { start: 3000, end: 9000 } }]
+  expect not report_of(heard, show_end: 280_000, missing: two_gaps).contains("Recurring")
 }
 
 test "each kind is named, and so is each length of block" {
@@ -71,7 +98,7 @@ test "only the undeclared part of a quiet passage is listed, if it's long enough
 
   passages = [Span { start: 0, end: 9100 }]
   findings = Findings { length: 9100, stray_bytes: 0, symptoms: [], quiet_passages: passages }
-  expect write(findings, [], plan, clock).lines()[4..] == [
+  expect write(findings, [], [], plan, clock).lines()[4..] == [
     "Quiet, but probably not a fault:",
     "  2027-01-07 23:00:00  0:00:10.000  quiet passage  Owls       0-2000",
     "  2027-01-07 23:00:35  0:00:10.500  quiet passage  (no show)  7000-9100",
