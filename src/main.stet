@@ -4,6 +4,7 @@ import io
 import system
 import zone
 import ./changeovers
+import ./gaps { Gap }
 import ./grid { Grid }
 import ./incidents
 import ./pcm
@@ -19,6 +20,7 @@ data Options {
   schedule: cli.File?,        // CSV with start, end, kind (show, silence or tone) and title
   weekly: cli.File?,          // CSV like SCHEDULE, with days and times for what repeats each week
   start: Text,                // the local time of the first sample, such as "2027-01-07 22:00"
+  until: Text?,               // when the recording should have ended: missing time is dead air
   rate: pcm.Rate = 48_000,    // samples in a second, for each channel
 } where schedule is not none or weekly is not none, "a SCHEDULE or a --weekly GRID is needed"
 
@@ -27,8 +29,11 @@ Options is cli.Cli {
   schedule as "SCHEDULE",
   weekly as "-w --weekly GRID",
   start as "-s --start TIME",
+  until as "-u --until TIME",
   rate as "-r --rate HZ"
 }
+
+const max_hours = 744  // from --start to --until
 
 const no_faults = 0
 const faults_found = 1
@@ -42,6 +47,18 @@ fn refusal(message: Str) -> Failure { Failure { exit_code: bad_input, message } 
 fn local_timeline(options: Options) -> Timeline {
   local = zone.local(system.time_zone()) catch e { fail refusal("{e}") }
   Timeline(options.start, local, options.rate) catch bad { fail refusal("--start {bad.problem}") }
+}
+
+// The position at which the recording should have ended.
+fn read_until(until: Text?, clock: Timeline) -> Size? {
+  time = try until
+  end = clock.position_of(time) catch bad { fail refusal("--until {bad.problem}") }
+  if end <= 0 { fail refusal("--until isn't after the start") }
+  if end > max_hours * 3600 * clock.rate {
+    fail refusal("--until is more than {max_hours} hours after the start")
+  }
+
+  end
 }
 
 fn read_schedule(file: cli.File?, clock: Timeline) -> Schedule {
@@ -90,6 +107,18 @@ fn plan_for(weekly: Grid?, dated: Schedule, length: Size, clock: Timeline) -> Sc
 
   rows = weekly else return dated
   rows.written_out(changeovers.surroundings(length, clock.rate), clock).with_changes(dated)
+}
+
+// This makes a plan of its own, so that `until` can't change the recording's.
+fn missing_time(
+  weekly: Grid?,
+  dated: Schedule,
+  length: Size,
+  until: Size?,
+  clock: Timeline,
+) -> List<Gap> {
+  end = until else return []
+  gaps.find(length, end, plan_for(weekly, dated, end, clock), clock.rate)
 }
 
 fn scan(path: Path?, rate: pcm.Rate) -> Findings {
@@ -174,6 +203,7 @@ fn run(options: Options) -> u8 {
 
   // The schedule and the grid are read first, so that a mistake in them doesn't waste a long scan.
   clock = local_timeline(options)
+  until = read_until(options.until, clock)
   dated = read_schedule(options.schedule, clock)
   weekly = read_grid(options.weekly)
   findings = scan(options.recording.path(), options.rate) catch io.Error(e) { fail refusal("{e}") }
@@ -183,7 +213,8 @@ fn run(options: Options) -> u8 {
   plan = plan_for(weekly, dated, findings.length, clock)
   faults = incidents.without_tones(findings.symptoms, plan.tones)
   found = incidents.find(faults, plan.silences, options.rate)
-  io.write_stdout(report.write(findings, found, [], plan, clock)) catch e {
+  missing = missing_time(weekly, dated, findings.length, until, clock)
+  io.write_stdout(report.write(findings, found, missing, plan, clock)) catch e {
     fail Failure { exit_code: output_lost, message: "the report is incomplete: {e}" }
   }
 
@@ -192,7 +223,7 @@ fn run(options: Options) -> u8 {
     fail refusal("the recording ends in the middle of a sample: it's cut off, or not 16-bit stereo")
   }
 
-  if found.is_empty() { no_faults } else { faults_found }
+  if found.is_empty() and missing.is_empty() { no_faults } else { faults_found }
 }
 
 fn main() -> u8 {
