@@ -1,9 +1,12 @@
 #!/usr/bin/env python3
-"""Checks that a grid gives $PROGRAM the same report as its rows do when they're written out."""
+"""Checks that a grid gives $PROGRAM the same report as its rows do when they're written out, and
+that --until adds just the time that those rows leave missing."""
 import array
 import calendar
+import itertools
 import os
 import random
+import re
 import subprocess
 import time
 
@@ -120,8 +123,8 @@ def save(name, text):
     return name
 
 
-def report(files, begins, hours):
-    command = [os.environ["PROGRAM"], "-", *files, "--start", utc(begins), "--rate", str(RATE)]
+def report(arguments, begins, hours):
+    command = [os.environ["PROGRAM"], "-", *arguments, "--start", utc(begins), "--rate", str(RATE)]
     checker = subprocess.Popen(command, stdin=subprocess.PIPE, stdout=subprocess.PIPE)
     for _ in range(6 * hours):
         checker.stdin.write(SOUND)
@@ -130,19 +133,62 @@ def report(files, begins, hours):
     return text
 
 
-def compare(zone, start, hours):
+def random_plan(zone, start, hours):
+    """Returns the start in seconds, the arguments that name both files, and their dated rows."""
     os.environ["TZ"] = zone
     time.tzset()
     begins = calendar.timegm(time.strptime(start, "%Y-%m-%d %H:%M"))
     ends = begins + hours * HOUR
     rows, changes = random_rows(), random_changes(begins, ends)
-    dated = with_changes(written_out(rows, begins, ends), changes)
-
     files = [save("changes.csv", schedule_text(changes)), "-w", save("week.csv", grid_text(rows))]
+    return begins, files, with_changes(written_out(rows, begins, ends), changes)
+
+
+def compare(zone, start, hours):
+    begins, files, dated = random_plan(zone, start, hours)
     actual = report(files, begins, hours)
     expected = report([save("dated.csv", schedule_text(dated))], begins, hours)
     assert actual == expected, f"{zone} from {start}:\n{actual}\nbut expected:\n{expected}"
     return actual
+
+
+def missing_rows(dated, begins, stops, until):
+    """Goes a second at a time, and returns the cells that each row has after its length."""
+    silent = {at for a, b, kind, _ in dated if kind == "silence" for at in range(a, b)}
+    shows = sorted(row for row in dated if row[2] == "show")
+    rows = []
+    for is_silent, run in itertools.groupby(range(stops, until), lambda at: at in silent):
+        seconds = list(run)
+        if not is_silent and len(seconds) >= 5:
+            start, end = seconds[0], seconds[-1] + 1
+            titles = " / ".join(title for a, b, _, title in shows if a < end and start < b)
+            samples = f"{(start - begins) * RATE}-{(end - begins) * RATE}"
+            rows.append(["dead air (not recorded)", titles or "(no show)", samples])
+    return rows
+
+
+def cells(text):
+    return [re.split(" {2,}", line.strip()) for line in text.splitlines()]
+
+
+def stop_early(zone, start, hours):
+    """Records just the first hour."""
+    begins, files, dated = random_plan(zone, start, hours)
+    until = begins + hours * HOUR
+    plain = cells(report(files, begins, 1))
+    actual = cells(report([*files, "--until", utc(until)], begins, 1))
+    missing = missing_rows(dated, begins, begins + HOUR, until)
+
+    heard = int(plain[2][0].split()[0])
+    added = [row for row in actual if "dead air (not recorded)" in row]
+    assert [row[3:] for row in added] == missing, f"{zone} from {start}:\n{added}\n{missing}"
+    assert [int(row[0]) - heard for row in added] == list(range(1, len(missing) + 1)), added
+
+    # The rest of the report is as it was.
+    plain[2] = [f"{heard + len(missing):,} incidents:"]
+    table_end = (plain + [[""]]).index([""], 2)
+    assert actual == plain[:table_end] + added + plain[table_end:], f"{zone} from {start}"
+    return added
 
 
 SOUND = ten_minutes()
@@ -152,3 +198,9 @@ for night in NIGHTS * 4:
 
 week = compare(*LONG_WEEK)
 assert "Recurring dead air" in week and "Recurring stuck buffer" in week, week
+
+for night in NIGHTS * 2:
+    stop_early(*night)
+
+# This is the most that --until allows.
+assert len(stop_early(*LONG_WEEK[:2], 744)) > 744
