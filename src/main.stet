@@ -51,6 +51,16 @@ fn local_timeline(options: Options) -> Timeline {
 
 // The position at which the recording should have ended.
 fn read_until(until: Text?, clock: Timeline) -> Size? {
+  claim if succeeds { (result is none) == (until is none) }
+  claim if succeeds and until is some(named) and result is some(position) {
+    clock.is_at(named, position) and 0 < position <= 744 * 3600 * clock.rate
+  }
+
+  // No other time that can be read is refused.
+  claim if until is some(named) and clock.position_of(named) returns position {
+    succeeds == (0 < position <= 744 * 3600 * clock.rate)
+  }
+
   time = try until
   end = clock.position_of(time) catch bad { fail refusal("--until {bad.problem}") }
   if end <= 0 { fail refusal("--until isn't after the start") }
@@ -117,6 +127,11 @@ fn missing_time(
   until: Size?,
   clock: Timeline,
 ) -> List<Gap> {
+  claim if until is none { result.is_empty() }
+  claim if until is some(due) {
+    gaps.are_gaps(result, length, due, plan_for(weekly, dated, due, clock), clock.rate)
+  }
+
   end = until else return []
   gaps.find(length, end, plan_for(weekly, dated, end, clock), clock.rate)
 }
@@ -189,6 +204,27 @@ fn run(options: Options) -> u8 {
           and plan == plan_for(weekly, dated, findings.length, clock)
       }
     }) and every incident in found { incidents.respects(incident, plan.silences) }
+  }
+
+  // Its missing time is from the end of that scan to `--until`, by the same two files.
+  claim before report.write(findings, _, missing, _, clock) {
+    any read_schedule(schedule_file, read_by) returned dated {
+      any read_grid(grid_file) returned weekly {
+        any read_until(time, timed_by) returned until {
+          identical(schedule_file, options.schedule)
+            and identical(grid_file, options.weekly)
+            and time == options.until
+            and identical(read_by, clock)
+            and identical(timed_by, clock)
+            and missing == missing_time(weekly, dated, findings.length, until, clock)
+        }
+      }
+    }
+  }
+
+  // No sample that was recorded is called "not recorded".
+  claim before report.write(findings, _, missing, _, _) {
+    every gap in missing { gap.span.start >= findings.length }
   }
 
   // Two shows are never on at once.

@@ -17,6 +17,13 @@ pub fn write(
   plan: Schedule,
   clock: Timeline,
 ) -> Text {
+  // The groups and their show changes are of the recording alone, whatever is missing after it.
+  claim before changeovers.recurring(grouped, show_changes, checked) {
+    grouped == found
+      and show_changes == changeovers.positions(plan.shows, findings.length, clock.rate)
+      and checked == Recording { length: findings.length, rate: clock.rate }
+  }
+
   var sections: List<Text> = [heading(findings.length, clock)]
   sections.push(incident_table(found, missing, plan, clock))
 
