@@ -16,6 +16,8 @@ Build it with `stet release -o out/aircheck`, and then:
   It's taken as 48000 Hz unless you pass `--rate`, which may be from 100 to 384000. Decode any other
   format first. WAV, AIFF, FLAC, Ogg, M4A and MP3 are recognized and refused.
 - `--start` is the time of its first sample.
+- `--until` (`-u`) is the time at which it should have ended, if you want to be told that it stopped
+  early. It's written like `--start`, and has to be after it, by 744 hours (31 days) at most.
 - Times are in the machine's zone, or the one in `TZ`. In the hour that comes twice when the clocks
   go back, add the UTC offset, as in `2027-11-07 01:30-04:00`.
 
@@ -66,6 +68,16 @@ A report looks like this. A sample range leaves out its end.
       2027-01-08 00:00:00  Night Owls -> Slow Hours   #2
       2027-01-08 03:00:00  Slow Hours -> Dawn Chorus  #3
 
+If the recording ends 5 s or more before `--until`, the missing time is the last incident:
+
+    #  Time                 Length       Probable kind            Show                      Samples
+    1  2027-01-08 02:00:10  3:59:50.000  dead air (not recorded)  Slow Hours / Dawn Chorus  480000-691200000
+
+Its samples are counted on as if the recording had continued. Declared silence is cut out of it, and
+each part that's left is an incident if it lasts 5 s. It isn't joined with anything that was heard.
+The "Checked" line, the recurring groups and their show changes describe the recording alone. A
+recording that runs past `--until` is checked whole.
+
 It exits with 0 for no incidents, 1 for some, 2 for bad input, and 3 if the report can't be written.
 
 ## What it listens for
@@ -87,6 +99,7 @@ does an end in its last 2 s.
 
 ## What "No incidents" leaves out
 These aren't found:
+- A recording that stops early, unless you pass `--until`.
 - A lost input that hums or hisses above -25 dBFS, or above -40 dBFS for less than 2 minutes.
 - A lost input that ticks once a second or more.
 - A lost input that flutters between silence and faint hiss, or that hisses between -50 and
@@ -117,11 +130,14 @@ as its report.
 | An incident with dead air in it has no sample in a silence that either file declares. A silence hides no other symptom, and no undeclared 5 s of the dead air that was heard. | Leaving declared silence out of the quiet passages is only tested. |
 | The incidents have only dead air that was heard, with no sample of it repeated. Every other symptom that was heard, and that no tone hides, is in them exactly once, and none is added. | Hearing clipping and channel faults is only tested, against a plain model. So is that the scan hears none of those other symptoms twice. |
 | An incident runs from the first sample of its symptoms to the last, and never goes more than 5 s without one. Two incidents are more than 5 s apart, unless joining them would put dead air and declared silence in one. The probable kind follows the rule in NOTES.md. | Which of two incidents gets a symptom that both could take is only tested. So is the order of the kinds. |
-| A kind is grouped if it comes up at two show changes more than two minutes apart, and only then. Its group has just those changes and their incidents, and counts its other symptoms. A start in the recording's first 2 s, or an end in its last 2 s, counts for no change. | That dead air which a declaration splits counts as one fault is only tested. So are passing on the recording's length, and printing the groups. |
+| A kind is grouped if it comes up at two show changes more than two minutes apart, and only then. Its group has just those changes and their incidents, and counts its other symptoms. A start in the recording's first 2 s, or an end in its last 2 s, counts for no change. | That dead air which a declaration splits counts as one fault is only tested. So is printing the groups. |
+| What's called "not recorded" is just the time from the last whole sample to `--until`, outside declared silence, in stretches of 5 s or more. Each has just the shows that were on during it. It never has a sample that was recorded, and there's none without `--until`. | Turning the time into seconds, the order of the shows, and that a bad time is refused before the scan are only tested. |
+| The incidents that were heard, the quiet passages that were found and the recurring groups are worked out from the recording and the two files, and `--until` plays no part. | That they're printed the same with it, apart from the count of incidents and the columns' widths, is only tested. |
 | The shows that are looked up for a stretch of time are just those that were on during it. | That each row of the report looks up its own stretch is only tested. |
 
-It's proved that those findings, incidents and schedule are what the report is given. What it
-prints from them, and the exit codes, are only tested. All the tests use made-up sound. One pipes a
-whole night through the built program, and another compares its reports from random grids with those
-from the same rows with dates, for up to eight days and across changes of the clocks. Overflow and
-indexes are checked at run time where they aren't proved.
+It's proved that those findings, incidents, missing time and schedule are what the report is given.
+What it prints from them, and the exit codes, are only tested. All the tests use made-up sound. One
+pipes a whole night through the built program, and another compares its reports from random grids
+with those from the same rows with dates, for up to eight days and across changes of the clocks. It
+also checks up to 744 hours of missing time against a plain model. Overflow and indexes are checked
+at run time where they aren't proved.
