@@ -114,30 +114,55 @@ These aren't found:
 The thresholds haven't been tried on a real station's output.
 
 ## What's proved, and what's tested
-Apart from the row on refusals, these are proved for every input on which the command gets as far
-as its report.
+The proofs cover what goes into the report, for any input. A *symptom* is one stretch of one kind of
+fault, and an incident is made of one or more.
 
-| Proved | Where the proof stops |
+These limits apply to all of them:
+- Printing the report is only tested, and so are the exit codes and messages.
+- So are splitting the CSV into rows, reading days and times, and accepting every good file. The
+  time zone's offsets are taken on trust.
+- The recording mustn't change while it's read. What's added to it meanwhile isn't scanned, so
+  `--until` can call it "not recorded".
+- Overflow and indexes are checked at run time where they aren't proved.
+
+### Listening
+| Proved | Only tested |
 |-|-|
-| The whole recording is scanned, and the findings depend only on its bytes and the rate. So the incidents' boundaries don't depend on how it arrives in chunks. | The file mustn't change while it's read. What's added to it meanwhile isn't scanned. |
-| Whether a recording is refused for its format depends only on its first bytes, and not on the chunks. | Recognizing each format, and that those bytes are enough, are only tested. The MP3 frames in the tests are made up. |
-| Where a stuck buffer is found, the input's samples repeat exactly at least three times, and they aren't silent: they span at least 64 values, and reach -70 dBFS. | That every one is found is only tested, against a search of every start and period. |
-| The dead air that's heard is exactly the steady stretches of 5 s from below -50 dBFS, those of 30 s from below -40, and any 2 minutes or more that are covered by those of 30 s from below -25. Any other 10 s below -40 dBFS is a quiet passage, and no sample is both. 5 s below -70 dBFS is always heard as dead air. | It counts whole windows of a tenth of a second, so a silence under 5.1 s can be missed. A steady stretch may have other sound in 8% of its windows. Measuring a window, and judging whether two are alike, are only tested, and those are what tell soft music from hiss. |
-| Each silence, tone and show row of the schedule file is read at the samples that its times fall on, and none is added. | Splitting the CSV into rows, refusing a line break in a cell, turning a time into seconds, and accepting a good schedule are only tested. |
-| Each row of the grid applies on each of its days in every week, by the rules for when the clocks change, from over a minute before the recording to over a minute after it. Nothing is added. | Reading a cell's days or time, accepting a good grid and the messages for a bad one are only tested. The zone's offsets are taken on trust. That the whole report equals the one from a schedule with dates is only tested. |
-| The shows are just the schedule's, and the longest stretches of weekly shows that those leave, under their own titles. Two shows are never on at once. The silences and tones of both files all apply. | |
-| Tones hide just the stuck buffers that have every sample in some declared tone. All other symptoms are passed on unchanged, to be joined and grouped. | |
-| An incident with dead air in it has no sample in a silence that either file declares. A silence hides no other symptom, and no undeclared 5 s of the dead air that was heard. | Leaving declared silence out of the quiet passages is only tested. |
-| The incidents have only dead air that was heard, with no sample of it repeated. Every other symptom that was heard, and that no tone hides, is in them exactly once, and none is added. | Hearing clipping and channel faults is only tested, against a plain model. So is that the scan hears none of those other symptoms twice. |
-| An incident runs from the first sample of its symptoms to the last, and never goes more than 5 s without one. Two incidents are more than 5 s apart, unless joining them would put dead air and declared silence in one. The probable kind follows the rule in NOTES.md. | Which of two incidents gets a symptom that both could take is only tested. So is the order of the kinds. |
-| A kind is grouped if it comes up at two show changes more than two minutes apart, and only then. Its group has just those changes and their incidents, and counts its other symptoms. A start in the recording's first 2 s, or an end in its last 2 s, counts for no change. | That dead air which a declaration splits counts as one fault is only tested. So is printing the groups. |
-| What's called "not recorded" is just the time from the last whole sample to `--until`, outside declared silence, in stretches of 5 s or more. Each has just the shows that were on during it. It never has a sample that was recorded, and there's none without `--until`. | Turning the time into seconds, the order of the shows, and that a bad time is refused before the scan are only tested. |
-| The incidents that were heard, the quiet passages that were found and the recurring groups are worked out from the recording and the two files, and `--until` plays no part. | That they're printed the same with it, apart from the count of incidents and the columns' widths, is only tested. |
-| The shows that are looked up for a stretch of time are just those that were on during it. | That each row of the report looks up its own stretch is only tested. |
+| The whole recording is scanned. What's found, and where, doesn't depend on how it arrives in chunks. Nor does whether it's refused for its format. | Recognizing each format. The MP3 frames in the tests are made up. |
+| Where a stuck buffer is found, a block that isn't silent plays exactly, at least three times. | That every one is found, from its first sample to its last, and that it has to last 1, 3 or 6 s. |
+| Given how each tenth of a second sounds, dead air and quiet passages are found exactly by rule 4 in NOTES.md, and no sample is both. So 5 s that measure below -70 dBFS are always heard as dead air. | Measuring each tenth of a second, the levels in dBFS, and judging whether two tenths sound alike. Those are what tell soft music from hiss. |
 
-It's proved that those findings, incidents, missing time and schedule are what the report is given.
-What it prints from them, and the exit codes, are only tested. All the tests use made-up sound. One
-pipes a whole night through the built program, and another compares its reports from random grids
-with those from the same rows with dates, for up to eight days and across changes of the clocks. It
-also checks up to 744 hours of missing time against a plain model. Overflow and indexes are checked
-at run time where they aren't proved.
+That rule counts whole tenths, so a silence under 5.1 s can be missed. It also lets 8% of a steady
+stretch be other sound, such as ticks. Finding clipping, canceling and lost channels is only tested.
+
+### The schedule and the grid
+| Proved | Only tested |
+|-|-|
+| Each row of the schedule applies at its own times. Each row of the grid applies on each of its days, by the rules for when the clocks change. Nothing is added. | That a grid gives the same report as its rows written out with dates. |
+| A show in the schedule replaces weekly shows for just the time that it covers. Two shows are never on at once. The silences and tones of both files all apply. | |
+| Looking up a stretch of time gives just the shows that were on during it. | That each row of the report looks up its own stretch, and the order of its shows. |
+| Tones hide the stuck buffers that lie wholly within declared tone, and nothing else. | |
+| An incident with dead air in it never overlaps a declared silence. A silence hides only the dead air within it, and any part under 5 s that's left over. | Leaving declared silence out of the quiet passages. |
+
+### Incidents and groups
+| Proved | Only tested |
+|-|-|
+| Each symptom that was heard is in exactly one incident, apart from what a silence or a tone hides. None is made up. | That the scan doesn't hear the same fault twice, unless it's dead air. |
+| An incident runs from the first sample of its symptoms to the last, and never goes more than 5 s without one. Two incidents are more than 5 s apart, unless joining them would put dead air and declared silence in one. | Which incident gets a symptom that two could take. |
+| The probable kind is the most serious one that lasts at least half as long as any other. | Which kinds are the more serious. |
+| A kind is grouped just when it comes up at two show changes more than two minutes apart. The group lists just the changes at which it came up, and their incidents. | That dead air which a declared silence splits counts for one change at most. |
+
+If such dead air is at no change, each of its parts is counted in the group's "times elsewhere".
+
+### A recording that stops early
+| Proved | Only tested |
+|-|-|
+| "Not recorded" is just the time from the last whole sample to `--until`, outside declared silence, in stretches of 5 s or more. Each has just the shows that were on during it. It never has a sample that was scanned, and there's none without `--until`. | That a bad time is refused before the scan. |
+| `--until` plays no part in finding the incidents that were heard, the quiet passages or the groups. | That they're printed the same with it, apart from the count of incidents and the columns' widths. |
+
+### The tests
+All of them use made-up sound. Stuck buffers are checked against a search of every start and block
+length. Clipping, channel faults and up to 744 hours of missing time are checked against plain
+models. One test pipes a whole night through the built program. Another compares its reports from
+random grids with those from the same rows with dates, for up to eight days and across changes of
+the clocks.
