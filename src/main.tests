@@ -156,6 +156,52 @@ test "hum in a declared silence is no incident, however loud it is" with scenari
   })
 }
 
+// Holes of digital silence, with sound between each one and the next.
+fn dropouts(count: Size, hole: Size, between: Size) -> List<Frame> {
+  var sound = silence(hole)
+  for seed in 1..count { sound += music(between, seed: u64(seed)) + silence(hole) }
+  sound
+}
+
+test "a stream that keeps dropping out is dead air throughout" with scenarios {
+  with_tool(() => {
+    outcome = check_night(music(5000) + dropouts(8, 4000, 1000) + music(5000), one_show)
+    expect outcome.exit_code == 1
+      and outcome.stdout.lines()[4..]
+        == ["1  2027-01-08 00:00:05  0:00:39.000  dead air       Night Owls  5000-44000"]
+  })
+}
+
+test "a run of dropouts has to last half a minute" with scenarios {
+  shorter = silence(2000) + music(1900) + dropouts(7, 2000, 2000)
+  night = music(3000) + dropouts(8, 2000, 2000) + music(7000) + shorter + music(3000)
+  with_tool(() => {
+    outcome = check_night(night, one_show)
+    expect outcome.exit_code == 1
+      and outcome.stdout.lines()[4..]
+        == ["1  2027-01-08 00:00:03  0:00:30.000  dead air       Night Owls  3000-33000"]
+  })
+}
+
+test "holes under two seconds, or further apart than that, make no run" with scenarios {
+  night =
+    music(3000) + dropouts(12, 1900, 1000) + music(3000) + dropouts(6, 4000, 2100) + music(3000)
+  with_tool(() => {
+    outcome = check_night(night, one_show)
+    expect outcome.exit_code == 0 and outcome.stdout.lines()[2..] == ["No incidents."]
+  })
+}
+
+test "declared silence counts toward a run of dropouts, but isn't dead air" with scenarios {
+  rows = "{one_show}\n2027-01-08 00:00:15,2027-01-08 00:00:40,silence,"
+  with_tool(() => {
+    outcome = check_night(music(5000) + dropouts(8, 4000, 1000) + music(5000), rows)
+    expect outcome.exit_code == 1
+      and outcome.stdout.lines()[4..]
+        == ["1  2027-01-08 00:00:05  0:00:10.000  dead air       Night Owls  5000-15000"]
+  })
+}
+
 test "tones that touch hide a stuck buffer, but one that overruns is reported whole"
     with scenarios {
   rows = """
