@@ -112,9 +112,17 @@ spec fn stay_like(first: Sound, sounds: [Sound]) -> Bool {
 }
 
 // Whether the window is in a steady 5 s that starts below -50 dBFS, or 30 s that starts below -40,
-// or in a drone.
+// or in a drone, or in a run of dropouts.
 spec fn Levels.is_dead(self, at: Int) -> Bool {
-  is_in_steady(@sounds, at, 50, faint) or is_in_steady(@sounds, at, 300, quiet) or @is_in_drone(at)
+  is_in_steady(@sounds, at, 50, faint)
+    or is_in_steady(@sounds, at, 300, quiet)
+    or @is_in_drone(at)
+    or @is_in_dropouts(at)
+}
+
+// How many samples the windows have.
+spec fn Levels.length_of(self, windows: Span) -> Int {
+  min(windows.end * @window, @length) - windows.start * @window
 }
 
 spec fn Levels.is_in_drone(self, at: Int) -> Bool {
@@ -123,8 +131,34 @@ spec fn Levels.is_in_drone(self, at: Int) -> Bool {
 
 // Whether the windows last 2 minutes, and each is in a steady 30 s that starts below -25 dBFS.
 spec fn Levels.is_drone(self, windows: Span) -> Bool {
-  min(windows.end * @window, @length) - windows.start * @window >= 120 * @rate
+  @length_of(windows) >= 120 * @rate
     and every at in windows.start..windows.end { is_in_steady(@sounds, at, 300, moderate) }
+}
+
+// Whether the window is in 30 s that are all holes, or gaps of up to 2 s between holes.
+spec fn Levels.is_in_dropouts(self, at: Int) -> Bool {
+  any windows: Span {
+    includes(windows, at)
+      and @length_of(windows) >= 300 * @window
+      and every other in windows.start..windows.end { @is_amid_holes(other) }
+  }
+}
+
+spec fn Levels.is_amid_holes(self, at: Int) -> Bool {
+  any before in at - 20..at + 1 {
+    any after in at..before + 22 { @is_in_hole(before) and @is_in_hole(after) }
+  }
+}
+
+// Whether the window is in 2 s that are all below -70 dBFS.
+spec fn Levels.is_in_hole(self, at: Int) -> Bool {
+  any windows: Span {
+    includes(windows, at)
+      and @length_of(windows) >= 20 * @window
+      and every other in windows.start..windows.end {
+        0 <= other < @sounds.size and @sounds[other].power < inaudible
+      }
+  }
 }
 
 spec fn is_in_steady(sounds: [Sound], at: Int, count: Int, ceiling: F64) -> Bool {
@@ -150,7 +184,7 @@ spec fn Levels.has_dipped_below(self, ceiling: F64, position: Int) -> Bool {
 }
 
 pub fn Levels.stretches(self) -> Stretches {
-  // Dead air is just the samples of the steady stretches, each of them once.
+  // Dead air is just the samples of the steady stretches and the dropouts, each of them once.
   claim every position: Int {
     is_covered(position, result.lost) == (0 <= position < @length and @is_dead(position / @window))
   }

@@ -138,6 +138,58 @@ test "dead air takes in none of the talk before or after it" (before: Phrases, a
     == only_lost(1000 + lead.size, 31_000 + lead.size)
 }
 
+// The dead air among holes like these, in tenths: each long run, and any other hole of 5 s.
+fn plain_dead_air(holes: [Span]) -> List<Span> {
+  var runs = List<List<Span>>()
+  for hole in holes.filter(one => one.length() >= 20) {
+    if runs.last()?.last() is some(previous) and hole.start - previous.end <= 20 {
+      runs[runs.size - 1].push(hole)
+    } else {
+      runs.push([hole])
+    }
+  }
+
+  var dead_air = List<Span>()
+  for run in runs {
+    whole = run[0].hull(run[run.size - 1])
+    dead_air += if whole.length() >= 300 { [whole] } else { run.filter(one => one.length() >= 50) }
+  }
+
+  dead_air
+}
+
+// Most holes are long enough and most gaps short enough, so that runs of all lengths form.
+test "any mix of dropouts is dead air just where a plain model says" (seed: u64) {
+  var rng = random.new(seed), sound = List<Frame>(), holes = List<Span>()
+  for _ in 0..20 {
+    hole = [19, 20, 20, 21, 25, 30, 40, 49, 50, 70][rng.below(10)]
+    gap = [5, 5, 8, 10, 10, 15, 19, 20, 20, 21][rng.below(10)]
+    holes.push(Span { start: sound.size / 100, end: sound.size / 100 + hole })
+    sound += square_wave(100 * hole, i16(rng.below(11))) + music(100 * gap)
+  }
+
+  expect amid_music(sound).lost == plain_dead_air(holes)
+    .map(tenths => Span { start: 1000 + 100 * tenths.start, end: 1000 + 100 * tenths.end })
+}
+
+test "a hole is below -70 dBFS, and a soft run of them is no quiet passage" {
+  (floor, expected) = each((10, only_lost(1000, 33_000)), (11, only_quiet(1000, 33_000)))
+  dropouts = looped(square_wave(2000, i16(floor)) + square_wave(1000, 300), 32_000)
+  expect amid_music(dropouts) == expected
+}
+
+test "a last window that's cut short completes no hole and no run, but may end one" {
+  (pause, length, lost) = each(
+    (2000, 29_999, 0),  // The last hole is too short.
+    (1900, 29_999, 0),  // The run is.
+    (2000, 30_001, 30_001),
+  )
+  night = silence(2000) + music(pause) + looped(silence(2000) + music(2000), 26_000) + silence(200)
+  var levels = Levels(sounds.rate)
+  for window in night[..length].chunks(100) { levels.add(window, meter.measure(window)) }
+  expect levels.stretches().lost.sum(span => span.length()) == lost
+}
+
 test "an input that's lost during a quiet passage is told apart from it" {
   expect amid_music(music(12_000, -50.0) + silence(6000)) == Stretches {
     lost: [Span { start: 13_000, end: 19_000 }],
