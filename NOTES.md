@@ -11,14 +11,19 @@
 2. An incident starts and ends on whole sample positions, which are the same however the input
    arrives in chunks. Nor does a refusal depend on the chunks.
 3. Silence that the schedule or the grid declares is never called dead air, even if it wasn't
-   recorded.
+   recorded or is among dropouts.
 4. Undeclared sound is dead air exactly where it holds steady for 5 s from a start below -50 dBFS,
-   or for 30 s from a start below -40 dBFS, or where it's in a drone. A drone is 2 minutes or more
-   that are wholly covered by steady stretches of 30 s, each starting below -25 dBFS, and it's
-   measured before declared silence is taken out. Any other 10 s below -40 dBFS is a quiet passage,
-   and no sample is both. So 5 s below -70 dBFS is always dead air, but steady hiss between -50 and
-   -40 dBFS is a quiet passage until it has lasted 30 s. All of this is counted in whole windows
-   of a tenth of a second, except that a drone's 2 minutes are counted in samples.
+   or for 30 s from a start below -40 dBFS, or where it's in a drone or a run of dropouts.
+   - A drone is 2 minutes or more that are wholly covered by steady stretches of 30 s, each starting
+     below -25 dBFS.
+   - A hole is 2 s or more that are all below -70 dBFS. Holes at most 2 s apart make a run, from the
+     first one's start to the last one's end, and it's dead air throughout if it lasts 30 s.
+   - Both are measured before declared silence is taken out.
+   - Any other 10 s below -40 dBFS is a quiet passage, and no sample is both. So 5 s below -70 dBFS
+     is always dead air, but steady hiss between -50 and -40 dBFS is a quiet passage until it has
+     lasted 30 s.
+   - All of this is counted in whole windows of a tenth of a second, except that a drone's 2 minutes
+     are counted in samples.
 5. No symptom is lost, repeated or made up when symptoms are joined: each is in exactly one
    incident, apart from dead air and stuck buffers that a declaration excuses.
 6. An incident is blamed only on the shows that were on while it lasted.
@@ -43,6 +48,10 @@
   like the first in level and texture. Its first 5 s and its last 5 s have to be steady too. The
   other windows, such as ticks, count as dead air however loud they are: up to 0.4 s near an end,
   and 2.4 s in the middle of 30 s. Windows below -70 dBFS are all alike.
+- A declared silence can be a hole in a run of dropouts. So if a long one is followed by 2 s of
+  speech and then a silent pause of 3 s, those 5 s are dead air.
+- If the recording ends partway through a tenth of a second, that part can end a hole, but doesn't
+  count toward a hole's 2 s or a run's 30 s.
 - A digital test tone, or a bar that's looped bit for bit, is reported as a stuck buffer, unless it's
   wholly within declared tone. A declared tone that's quiet and long enough is still dead air.
 - Healthy sound between the spells of a channel fault doesn't count against them, so that a loose

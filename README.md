@@ -85,6 +85,7 @@ It exits with 0 for no incidents, 1 for some, 2 for bad input, and 3 if the repo
 |-|-|
 | Stuck buffer | A block that isn't silent repeats exactly: for 1 s if it's up to 1/3 s long, for 3 s if up to 1 s, and for 6 s if up to 2 s |
 | Dead air | Silence, or an unchanging hiss, hum or rumble: 5 s below -50 dBFS, 30 s below -40 dBFS, or 2 minutes below -25 dBFS |
+| Dead air, from dropouts | A *hole* is 2 s or more below -70 dBFS. Holes at most 2 s apart make a run, and a run of 30 s is dead air throughout, including the sound between its holes |
 | Lost left or right channel | One is below -60 dBFS while the other is above -40 dBFS, in spells that add up to 10 s |
 | Canceling channels | A single speaker would lose 6 dB or more, in spells that add up to 2 s |
 | Clipping | Runs of three or more samples at full scale add up to 5 ms |
@@ -102,6 +103,8 @@ These aren't found:
 - A recording that stops early, unless you pass `--until`.
 - A lost input that hums or hisses above -25 dBFS, or above -40 dBFS for less than 2 minutes.
 - A lost input that ticks once a second or more.
+- Shorter dropouts: holes under 2 s, however many there are, and holes under 5 s that are more than
+  2 s apart or whose run is under 30 s.
 - A lost input that flutters between silence and faint hiss, or that hisses between -50 and
   -40 dBFS for less than 30 s. At most it's listed as a quiet passage.
 - One lost channel that still hisses above -60 dBFS.

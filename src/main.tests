@@ -84,14 +84,21 @@ test "a declared silence is no incident, but an overrun of five seconds is" with
   })
 }
 
-test "an announcer who follows a declared silence isn't dead air" with scenarios {
-  // The silence is declared. Then come two seconds of speech, and a pause of three.
+test "an announcer who follows a declared silence isn't dead air, unless it's like a dropout"
+    with scenarios {
+  // The silence is declared. Then come about two seconds of speech, and a pause.
   plan_text = "start,end,kind,title\n2027-01-08 04:00,2027-01-08 04:01,silence,"
-  night = silence(60_000) + music(2000) + silence(3000) + music(1000)
+  (speech, pause, exit_code, last_line) = each(
+    (2100, 3000, 0, "No incidents."),
+    (2000, 2900, 0, "No incidents."),
+    (2000, 3000, 1, "1  2027-01-08 04:01:00  0:00:05.000  dead air       (no show)  60000-65000"),
+  )
+  night = silence(60_000) + music(speech) + silence(pause) + music(1000)
   with_tool(() => {
     scenarios.write_file("check.csv", plan_text)
     outcome = run_command("- check.csv -s '2027-01-08 04:00' -r 1000", input: encode(night))
-    expect outcome.stdout.lines()[2..] == ["No incidents."] and outcome.exit_code == 0
+    expect outcome.stdout.lines()[2 + 2 * exit_code..] == [last_line]
+    expect outcome.exit_code == exit_code
   })
 }
 

@@ -1,5 +1,5 @@
 // Tells a lost input from a quiet passage. Both are quiet, but a performance keeps changing, while
-// a lost input leaves nothing, or a hiss or a hum that holds steady.
+// a lost input leaves nothing, or a hiss or a hum that holds steady, or keeps dropping out.
 import ./meter
 import ./pcm { Frame, Rate }
 import ./spans { Span, are_separate, includes, is_covered, lies_within }
@@ -47,6 +47,11 @@ const rules: List<Rule> = [
 // goes on meeting this rule for minutes.
 const drone_rule = Rule { ceiling: moderate, seconds: 30 }
 const drone_seconds = 120
+
+// A hole is inaudible throughout. Holes that are close together make a run of dropouts.
+const hole_windows = 2 * pcm.windows_per_second
+const max_gap_windows = 2 * pcm.windows_per_second
+const dropout_windows = 30 * pcm.windows_per_second
 
 const edge_windows = dead_air_seconds * pcm.windows_per_second
 
@@ -224,6 +229,14 @@ pub fn Levels.stretches(self) -> Stretches {
       or every position in span.start..span.end { @has_dipped_below(quiet, position) }
   }
 
+  prove every at: Int {
+    if @is_in_dropouts(at) {
+      any hole in max(at - 20, 0)..min(at + 1, @sounds.size) { @sounds[hole].power < inaudible }
+    }
+  } by {
+    prove @is_amid_holes(at)
+  }
+
   is_lost = @lost_windows()
   is_quiet = List.filled_by(@sounds.size, at => not is_lost[at] and @sounds[at].power < quiet)
   min_length = passage_seconds * pcm.windows_per_second * @window
@@ -247,6 +260,12 @@ pub fn Levels.stretches(self) -> Stretches {
     spans.lies_in_one(@samples_in(windows), lost)
   }
 
+  prove every position in 0..@length {
+    if @is_dead(position / @window) and not @is_in_drone(position / @window) {
+      @has_dipped_below(quiet, position)
+    }
+  }
+
   Stretches { lost, quiet: passages.filter(span => span.length() >= min_length) }
 }
 
@@ -267,12 +286,14 @@ fn Levels.samples_in(self, windows: Span) -> Span {
   Span { start: windows.start * @window, end: min(windows.end * @window, @length) }
 }
 
-// For each window, whether it's part of some stretch that meets a rule, or of a drone.
+// For each window, whether it's part of some stretch that meets a rule, a drone or dropouts.
 fn Levels.lost_windows(self) -> List<Bool> {
   claim result.size == @sounds.size
   claim every at in 0..@sounds.size { result[at] == @is_dead(at) }
 
-  var is_lost = @drone_windows()
+  is_drone = @drone_windows()
+  is_dropout = @dropout_windows()
+  var is_lost = List.filled_by(@sounds.size, at => is_drone[at] or is_dropout[at])
   for rule in rules { rule.mark(@sounds, edit is_lost) }
   is_lost
 }
@@ -283,24 +304,56 @@ fn Levels.drone_windows(self) -> List<Bool> {
 
   var is_held = List.filled(@sounds.size, false)
   drone_rule.mark(@sounds, edit is_held)
-  held = spans.runs(is_held)
-  drones = held.filter(run => @samples_in(run).length() >= drone_seconds * @rate)
+  @long_runs(is_held, drone_seconds * @rate)
+}
+
+fn Levels.dropout_windows(self) -> List<Bool> {
+  claim result.size == @sounds.size
+  claim every at in 0..@sounds.size { result[at] == @is_in_dropouts(at) }
+
+  is_hole = @long_runs(@sounds.map(sound => sound.power < inaudible), hole_windows * @window)
+  prove every at: Int { @is_in_hole(at) == (0 <= at < @sounds.size and is_hole[at]) }
+  is_in_run = spans.bridged(is_hole, max_gap_windows)
+  prove every at: Int {
+    @is_amid_holes(at) == (0 <= at < @sounds.size and is_in_run[at])
+  }
+
+  @long_runs(is_in_run, dropout_windows * @window)
+}
+
+// Keeps just the runs of flags whose windows have `min_length` samples or more.
+fn Levels.long_runs(self, flags: [Bool], min_length: Int) -> List<Bool> {
+  require flags.size == @sounds.size
+  claim result.size == flags.size
+  claim every at in 0..flags.size {
+    result[at] == any windows: Span {
+      includes(windows, at) and @is_long_run(windows, flags, min_length)
+    }
+  }
+
+  all_runs = spans.runs(flags)
+  long = all_runs.filter(run => @samples_in(run).length() >= min_length)
   prove every windows: Span {
-    if @is_drone(windows) {
-      any run in drones { lies_within(windows, run) }
+    if @is_long_run(windows, flags, min_length) {
+      any run in long { lies_within(windows, run) }
     }
   } by {
-    spans.lies_in_one(windows, held)
+    spans.lies_in_one(windows, all_runs)
   }
 
-  var is_drone = List.filled(@sounds.size, false)
-  for done, run in drones {
-    invariant every at in 0..@sounds.size { is_drone[at] == is_covered(at, drones[..done]) }
+  var kept = List.filled(flags.size, false)
+  for done, run in long {
+    invariant every at in 0..flags.size { kept[at] == is_covered(at, long[..done]) }
 
-    is_drone[run.start..run.end].fill(true)
+    kept[run.start..run.end].fill(true)
   }
 
-  is_drone
+  kept
+}
+
+spec fn Levels.is_long_run(self, windows: Span, flags: [Bool], min_length: Int) -> Bool {
+  @length_of(windows) >= min_length
+    and every at in windows.start..windows.end { 0 <= at < flags.size and flags[at] }
 }
 
 fn Rule.mark(self, sounds: [Sound], edit is_lost: [Bool]) {

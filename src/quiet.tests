@@ -131,11 +131,29 @@ fn talk(phrases: [Phrase], floor: i16) -> List<Frame> {
   phrases.flat_map(one => square_wave(100 * one.pause, floor) + music(100 * one.tenths))
 }
 
-test "dead air takes in none of the talk before or after it" (before: Phrases, after: Phrases) {
+// The length of the last phrases that are just gaps between holes, with their pauses.
+fn length_of_dropouts(phrases: [Phrase], floor: i16) -> Int {
+  if floor > 0 { return 0 }
+  first = (phrases.find_last_where(one => one.pause < 20 or one.tenths > 20) else -1) + 1
+  100 * phrases[first..].sum(one => one.pause + one.tenths)
+}
+
+test "dead air takes in none of the talk before or after it, but for dropouts" (
+  before: Phrases,
+  after: Phrases,
+) {
   floor: i16 = each(0, 30, 200)
   lead = talk(before, floor)
-  expect amid_music(lead + square_wave(30_000, floor) + talk(after, floor).reversed())
-    == only_lost(1000 + lead.size, 31_000 + lead.size)
+  expect amid_music(lead + square_wave(30_000, floor) + talk(after, floor).reversed()) == only_lost(
+    1000 + lead.size - length_of_dropouts(before, floor),
+    31_000 + lead.size + length_of_dropouts(after, floor),
+  )
+}
+
+test "talk between holes joins a long silence, and talk between pauses over faint hum doesn't" {
+  (floor, start) = each((0, 1000), (30, 5000))
+  lead = talk([Phrase { tenths: 10, pause: 30 }], i16(floor))
+  expect amid_music(lead + square_wave(30_000, i16(floor))) == only_lost(start, 35_000)
 }
 
 // The dead air among holes like these, in tenths: each long run, and any other hole of 5 s.

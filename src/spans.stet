@@ -115,6 +115,37 @@ pub fn runs(flags: [Bool]) -> List<Span> {
   found
 }
 
+// Also sets each stretch of up to `max_gap` flags that lies between two set ones.
+pub fn bridged(flags: [Bool], max_gap: Size) -> List<Bool> {
+  claim result.size == flags.size
+  claim every at in 0..flags.size { result[at] == is_bridged(at, flags, flags.size, max_gap) }
+
+  var filled = copy flags, previous: Int? = none
+  for done, is_set in flags {
+    invariant filled.size == flags.size
+    invariant if previous is some(last) { 0 <= last < done and flags[last] }
+    invariant every at in (previous else -1) + 1..done { not flags[at] }
+    invariant every at in 0..flags.size {
+      filled[at] == (flags[at] or is_bridged(at, flags, done, max_gap))
+    }
+
+    if not is_set { continue }
+    if previous is some(last) and done - last - 1 <= max_gap { filled[last..done].fill(true) }
+    previous = done
+  }
+
+  filled
+}
+
+// Whether `at` is at or between two set flags before `end`, with at most `max_gap` between them.
+pub spec fn is_bridged(at: Int, flags: [Bool], end: Int, max_gap: Int) -> Bool {
+  any before in 0..at + 1 {
+    any after in at..min(end, flags.size) {
+      flags[before] and flags[after] and after - before - 1 <= max_gap
+    }
+  }
+}
+
 pub spec fn are_runs_of(flags: [Bool], found: [Span]) -> Bool {
   (every run in found { 0 <= run.start and run.end <= flags.size })
     and (every at in 0..flags.size { flags[at] == is_covered(at, found) })
