@@ -230,15 +230,15 @@ test "hum that wavers around -40 dBFS is a lost input, and not a quiet passage" 
 const real_rate = 16_000
 
 // The wave that `voice` gives for each time, over a little hiss.
-fn stretches_of(voice: fn(F64) -> F64, seconds: Size = 12) -> Stretches {
-  var whole = hiss(seconds * real_rate, -72.0), levels = Levels(real_rate)
+fn stretches_of(voice: fn(F64) -> F64, seconds: Size = 12, rate: Rate = real_rate) -> Stretches {
+  var whole = hiss(seconds * rate, -72.0), levels = Levels(rate)
   for at in 0..whole.size {
-    sample = i16(voice(F64(at) / F64(real_rate)).to_int() else panic("that's a soft sound"))
+    sample = i16(voice(F64(at) / F64(rate)).to_int() else panic("that's a soft sound"))
     whole[at].left += sample
     whole[at].right += sample
   }
 
-  for window in whole.chunks(real_rate / 10) { levels.add(window, meter.measure(window)) }
+  for window in whole.chunks(pcm.window_size(rate)) { levels.add(window, meter.measure(window)) }
   levels.stretches()
 }
 
@@ -266,6 +266,71 @@ test "at a drone's level too, notes that change are told from one that doesn't" 
     second = time.to_int() else panic("that's a small number")
     peak * sounds.chord([pitches[second % 3]], 1, time)
   }, seconds: 120) == expected
+}
+
+// The loudest part steps through eight notes, which are up to an octave above `lowest`.
+type LowestNote = Int where 40 <= it <= 110    // in hertz
+type NoteLength = Int where 400 <= it <= 1200  // in ms
+type Backing = chord | low_chord | hiss
+type TuneRate = Int where 2000 <= it <= 4000
+
+fn tone(hertz: F64, time: F64) -> F64 { (tau * hertz * time).sin() }
+
+test "no tune is dead air, whatever its key and pace, and whatever is held behind it" (
+  lowest: LowestNote,
+  ms: NoteLength,
+  backing: Backing,
+  rate: TuneRate,
+  seed: u64,
+) {
+  var rng = random.new(seed), semitones = [0, 2, 4, 5, 7, 9, 11, 1]
+  rng.shuffle(edit semitones)
+  pitches = semitones.map(up => F64(lowest) * F64(2).pow(F64(up) / 12.0))
+  lead = rng.float()
+  found = stretches_of(time => {
+    note = ((time + lead) * 1000.0 / F64(ms)).to_int() else panic("that's a small number")
+    behind = match backing {
+      :chord => sounds.chord([440.0, 554.4, 659.3], 1, time)
+      :low_chord => sounds.chord([261.6, 311.1, 392.0], 1, time)
+      :hiss => 1.2 * rng.normal()
+    }
+
+    30.0 * (3.0 * tone(pitches[note % 8], time) + behind)
+  }, rate: rate)
+
+  expect found == only_quiet(0, 12 * rate)
+}
+
+test "nor is a tune that's far above the midrange" {
+  pitches = [3729.3, 3951.1, 4186.0, 3951.1]
+  expect stretches_of(time => {
+    note = (time * 2.0).to_int() else panic("that's a small number")
+    30.0 * (3.0 * tone(pitches[note % 4], time) + sounds.chord([440.0, 554.4, 659.3], 1, time))
+  }) == only_quiet(0, 12 * real_rate)
+}
+
+type Hum = even_parts | swelling_parts | beating_parts | drifting | with_rumble | with_beeps
+
+test "hum is no tune, though its loudest pitch keeps changing" {
+  kind = each(Hum.all)
+  var rng = random.new(each(1, 2, 3)), drift = 0.0
+  found = stretches_of(time => {
+    drift = 0.98 * drift + 0.14 * rng.normal()
+    hum = match kind {
+      :even_parts => tone(50.0, time) + tone(100.01, time)
+      :swelling_parts => tone(50.0, time) * (1.0 + 0.35 * tone(0.4, time))
+        + tone(100.0, time) * (1.0 - 0.35 * tone(0.4, time))
+      :beating_parts => tone(50.0, time) + 0.9 * (tone(100.0, time) + tone(100.7, time))
+      :drifting => tone(50.0, time + 0.04 * tone(0.2, time))
+      :with_rumble => tone(50.02, time) + drift
+      :with_beeps => tone(if tone(0.125, time) > 0.98 { 120.0 } else { 60.0 }, time)
+    }
+
+    40.0 * (hum + 0.6 * rng.normal())
+  }, seconds: 20, rate: 4000)
+
+  // The recording may start or end on a swell, whose few windows are unlike the rest.
+  expect found.quiet == [] and found.lost.size == 1 and found.lost[0].length() >= 19 * 4000
 }
 
 test "mains hum and buzz are a lost input" {
