@@ -48,6 +48,12 @@
   like the first in level and texture. Its first 5 s and its last 5 s have to be steady too. The
   other windows, such as ticks, count as dead air however loud they are: up to 0.4 s near an end,
   and 2.4 s in the middle of 30 s. Windows below -70 dBFS are all alike.
+- Nor is a stretch steady if its loudest part steps between clear notes more than twice in its first
+  or last 5 s, or more than 12 times in 30 s.
+- A clear note is one tone, above about 35 Hz, that has 40% of the power and twice that of any other,
+  and keeps its pitch to 1.5% from window to window for three windows. A step is by more than 4.5%,
+  with at most 0.4 s between the notes. If they're over 18 Hz apart, neither may go on sounding
+  under the other. No notes are heard at a rate of 990 Hz or less, or below -70 or above -15 dBFS.
 - A declared silence can be a hole in a run of dropouts. So if a long one is followed by 2 s of
   speech and then a silent pause of 3 s, those 5 s are dead air.
 - If the recording ends partway through a tenth of a second, that part can end a hole, but doesn't

@@ -98,6 +98,16 @@ declared silence in it. A kind recurs if it starts or ends within a minute of tw
 that are more than two minutes apart. A start in the recording's first 2 s doesn't count, and nor
 does an end in its last 2 s.
 
+### Music that can be called dead air
+Not all soft music can be told from hum. Sound isn't steady while its midrange keeps changing, or
+while its loudest part steps between clear notes, as a bass line does under a held chord. Those notes
+have to be above 35 Hz, at least a semitone apart and about 0.4 to 1.5 s long, with no more than
+0.4 s between them. So these can be called dead air, if they're soft and long enough:
+- A held note or chord, or slow chords that are much alike.
+- A line over a held chord, if its notes are quicker or slower than that, slide or die away at once,
+  or if it's softer than the chord.
+- A very deep line, over hiss or hum that's nearly as loud.
+
 ## What "No incidents" leaves out
 These aren't found:
 - A recording that stops early, unless you pass `--until`.

@@ -24,7 +24,7 @@ const step_ratio = 1.045
 const max_windows_between = 4
 
 // Tones this far apart have their own bins. One has stopped if its bin is this many times weaker.
-const apart_hertz = 15.0
+const apart_hertz = 18.0
 const stopped_ratio = 3.0
 
 // The loudest part of a window. Its strongest bin is `peak`.

@@ -49,7 +49,7 @@ fn held(hertz: F64, count: Size) -> List<List<Frame>> {
 }
 
 test "a step of a semitone or more counts once, when both notes have lasted three windows" {
-  (first, second) = each((41.2, 43.65), (43.65, 41.2), (55.0, 110.0), (880.0, 830.6))
+  (first, second) = each((41.2, 43.65), (43.65, 41.2), (44.9, 59.95), (55.0, 110.0), (880.0, 830.6))
   expect steps_in(held(first, 3) + held(second, 9)) == [5]
   expect steps_in(held(first, 2) + held(second, 9)) == []
   expect steps_in(held(first, 9) + held(second, 2)) == []

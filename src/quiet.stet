@@ -1,6 +1,7 @@
 // Tells a lost input from a quiet passage. Both are quiet, but a performance keeps changing, while
 // a lost input leaves nothing, or a hiss or a hum that holds steady, or keeps dropping out.
 import ./meter
+import ./notes
 import ./pcm { Frame, Rate }
 import ./spans { Span, are_separate, includes, is_covered, lies_within }
 import ./texture { Texture }
@@ -21,8 +22,16 @@ const wander_ratio = 10.0
 // Some windows may stray, so that a tick or a record's run-out groove can't hide a lost input.
 const stray_percent = 8
 
-// One window. Its texture is left blank if it's too loud to be part of a lost input.
-type Sound { power: F64, texture: Texture }
+// The loudest part may step to another note and back in 5 s, as for a beep. Any more is a tune.
+const step_percent = 4
+
+// One window. If it's too loud to be part of a lost input, only its power is measured.
+type Sound {
+  power: F64,
+  texture: Texture,
+  is_step: Bool = false,  // whether its loudest part has just moved to a new note
+}
+  claim not (@is_step and @power < inaudible)
 
 fn Sound.is_as_loud_as(self, other: Sound) -> Bool {
   max(@power, other.power) <= wander_ratio * min(@power, other.power) or @is_inaudible_with(other)
@@ -69,10 +78,17 @@ fn Sound.lasts_through(self, sounds: [Sound]) -> Bool {
   sounds[0].is_as_loud_as(self)
     and sounds[sounds.size - 1].is_as_loud_as(self)
     and 100 * sounds.count(sound => not sound.is_like(self)) <= stray_percent * sounds.size
+    and 100 * sounds.count(sound => sound.is_step) <= step_percent * sounds.size
 }
 
 // The sound of each window so far.
-pub type Levels { rate: Rate, window: pcm.WindowSize, length: Size = 0, sounds: List<Sound> = [] }
+pub type Levels {
+  rate: Rate,
+  window: pcm.WindowSize,
+  length: Size = 0,
+  sounds: List<Sound> = [],
+  tracker: notes.Tracker = notes.Tracker(),
+}
   claim (@sounds.size - 1) * @window < @length <= @sounds.size * @window
 
 pub fn Levels.new(rate: Rate) -> Levels { Levels { rate, window: pcm.window_size(rate) } }
@@ -82,13 +98,17 @@ pub fn Levels.add(edit self, frames: [Frame], reading: meter.Reading) {
   require 1 <= frames.size <= @window and @length == @sounds.size * @window
 
   power = reading.loudness()
+  may_be_lost = power < moderate * wander_ratio
+  pitch = if may_be_lost and power >= inaudible {
+    notes.clear_tone(frames, reading.left + reading.right)
+  } else {
+    none
+  }
+
   @sounds.push(Sound {
     power,
-    texture: if power < moderate * wander_ratio {
-      texture.of(frames, @window)
-    } else {
-      texture.blank()
-    },
+    texture: if may_be_lost { texture.of(frames, @window) } else { texture.blank() },
+    is_step: @tracker.add(pitch),
   })
 
   @length += frames.size
@@ -108,12 +128,14 @@ spec fn is_steady(sounds: [Sound], start: Int, count: Int, ceiling: F64) -> Bool
     and stay_like(sounds[start], sounds[start + count - 50..start + count])
 }
 
-// Whether the windows begin and end as loud as `first`, and are all like it but for 8 in 100.
+// Whether the windows begin and end as loud as `first`, are all like it but for 8 in 100, and have
+// no more than 4 steps between notes in 100.
 spec fn stay_like(first: Sound, sounds: [Sound]) -> Bool {
   sounds.size >= 1
     and sounds[0].is_as_loud_as(first)
     and sounds[sounds.size - 1].is_as_loud_as(first)
     and 100 * sounds.count(sound => not sound.is_like(first)) <= 8 * sounds.size
+    and 100 * sounds.count(sound => sound.is_step) <= 4 * sounds.size
 }
 
 // Whether the window is in a steady 5 s that starts below -50 dBFS, or 30 s that starts below -40,
@@ -229,6 +251,14 @@ pub fn Levels.stretches(self) -> Stretches {
       or every position in span.start..span.end { @has_dipped_below(quiet, position) }
   }
 
+  prove every start in 0..@sounds.size - 49 {
+    if every sound in @sounds[start..start + 50] { sound.power < inaudible } {
+      is_steady(@sounds, start, 50, faint)
+    }
+  } by {
+    prove every sound in @sounds[start..start + 50] { not sound.is_step }
+  }
+
   prove every at: Int {
     if @is_in_dropouts(at) {
       any hole in max(at - 20, 0)..min(at + 1, @sounds.size) { @sounds[hole].power < inaudible }
@@ -264,6 +294,12 @@ pub fn Levels.stretches(self) -> Stretches {
     if @is_dead(position / @window) and not @is_in_drone(position / @window) {
       @has_dipped_below(quiet, position)
     }
+  }
+
+  prove every position in 0..@length {
+    if @is_in_drone(position / @window) { @has_dipped_below(moderate, position) }
+  } by {
+    prove is_in_steady(@sounds, position / @window, 300, moderate)
   }
 
   Stretches { lost, quiet: passages.filter(span => span.length() >= min_length) }

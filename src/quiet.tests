@@ -287,12 +287,15 @@ test "no tune is dead air, whatever its key and pace, and whatever is held behin
   rng.shuffle(edit semitones)
   pitches = semitones.map(up => F64(lowest) * F64(2).pow(F64(up) / 12.0))
   lead = rng.float()
+
+  // Hiss that's only 5 dB down blurs the deepest notes, as README.md says.
+  hiss_level = if lowest < 70 { 0.4 } else { 1.2 }
   found = stretches_of(time => {
     note = ((time + lead) * 1000.0 / F64(ms)).to_int() else panic("that's a small number")
     behind = match backing {
       :chord => sounds.chord([440.0, 554.4, 659.3], 1, time)
       :low_chord => sounds.chord([261.6, 311.1, 392.0], 1, time)
-      :hiss => 1.2 * rng.normal()
+      :hiss => hiss_level * rng.normal()
     }
 
     30.0 * (3.0 * tone(pitches[note % 8], time) + behind)
