@@ -665,6 +665,15 @@ test "M4A and untagged MP3 are refused, from a file or from standard input" with
   })
 }
 
+test "an MP3 with a long ID3v2.2 tag is refused" with scenarios {
+  var tag = concat(["ID3", [2, 0, 0, 0, 0, 0x20, 0], "TT2", [0, 0, 6, 0], "Night"])
+  tag.grow_to(10 + 4096, 0)
+  with_tool(() => {
+    expect check_input(tag + each(mp3_capture(4), encode(music(300))) + [0, 0])
+      == refused("the recording is in MP3 format: decode it to raw samples first")
+  })
+}
+
 test "samples with only one or two MP3 headers in a row are scanned" with scenarios {
   with_tool(() => {
     outcome = check_input(mp3_capture(each(2, 3)) + encode(music(2000)))
