@@ -46,6 +46,9 @@ pub fn decode(bytes: [u8]) -> List<Frame> {
 // Returns the format's name if the input starts as a common kind of audio file does. Compressed
 // sound would be read as healthy noise, whatever was in it.
 pub fn file_format(start: [u8]) -> Str? {
+  // Each version of ID3v2 marks an MP3, whatever the tag's length and whatever follows it.
+  claim if start.size >= 4 and start.starts_with("ID3") and 2 <= start[3] <= 4 { result == "MP3" }
+
   if signatures.first_where(((magic, _)) => start.starts_with(magic)) is some((_, format)) {
     return format
   }
