@@ -91,8 +91,10 @@
   `Fri,*:59:53,*:00:03` runs into Saturday, and doesn't cover Friday's first 3 s.
 - Weekly shows that overlap are refused even if a one-off show replaces them that night.
 - Weekly shows that meet make a show change, even if they have the same title.
-- An empty recording is refused, and so is one that starts like a WAV, AIFF, FLAC, Ogg or tagged MP3
-  file. One that ends in the middle of a sample gets its report, and then exits with 2.
+- An empty recording is refused, and so is one that starts like a WAV, AIFF, FLAC or Ogg file. One
+  that ends in the middle of a sample gets its report, and then exits with 2.
+- A recording that starts with an ID3v2.2, 2.3 or 2.4 tag is refused as MP3, whatever the tag's length
+  and whatever follows it.
 - A recording is refused as M4A if its fifth to eighth bytes are `ftyp`. It's refused as MP3 if
   three headers of MPEG-1 or MPEG-2 Layer III follow each other, each where the frame before ends,
   and the first starts in the first 4096 bytes. The third frame may be cut off. Raw samples that

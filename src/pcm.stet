@@ -66,6 +66,7 @@ const signatures: List<(Text, Text)> = [
   ("FORM", "AIFF"),
   ("fLaC", "FLAC"),
   ("OggS", "Ogg"),
+  ("ID3\u{2}", "MP3"),
   ("ID3\u{3}", "MP3"),
   ("ID3\u{4}", "MP3"),
 ]
