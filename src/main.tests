@@ -280,6 +280,33 @@ test "a fault that the recording cuts off still counts by its other end" with sc
   })
 }
 
+test "an outage that declared silence splits is listed in parts, but is one time elsewhere"
+    with scenarios {
+  rows = """
+    2027-01-07 23:00,2027-01-08 00:00:10,show,A
+    2027-01-08 00:00:10,2027-01-08 00:02:20,show,B
+    2027-01-08 00:02:20,2027-01-08 01:00,show,C
+    2027-01-08 00:03:32,2027-01-08 00:03:36,silence,
+    2027-01-08 00:03:42,2027-01-08 00:03:46,silence,
+    """
+  at_changes = music(10_000) + silence(6000) + music(124_000) + silence(6000)
+  with_tool(() => {
+    outcome = check_night(at_changes + music(59_000) + silence(30_000) + music(5000), rows)
+    expect outcome.exit_code == 1
+      and outcome.stdout.lines()[4..] == [
+        "1  2027-01-08 00:00:10  0:00:06.000  dead air       B     10000-16000",
+        "2  2027-01-08 00:02:20  0:00:06.000  dead air       C     140000-146000",
+        "3  2027-01-08 00:03:25  0:00:07.000  dead air       C     205000-212000",
+        "4  2027-01-08 00:03:36  0:00:06.000  dead air       C     216000-222000",
+        "5  2027-01-08 00:03:46  0:00:09.000  dead air       C     226000-235000",
+        "",
+        "Recurring dead air, at 2 of 2 show changes, and 1 time elsewhere:",
+        "  2027-01-08 00:00:10  A -> B  #1",
+        "  2027-01-08 00:02:20  B -> C  #2",
+      ]
+  })
+}
+
 fn refused(message: Str) -> CommandResult {
   CommandResult { exit_code: 2, stderr: "aircheck: {message}\n" }
 }
