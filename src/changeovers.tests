@@ -97,6 +97,27 @@ test "dead air that's split goes by the start of its first part and the end of i
   expect groups_with(dead_air, [silence]).map(found => found.counts()) == [counts]
 }
 
+// Seconds in the stretch from 1100 to 1900, which is over a minute from any change.
+type FarSecond = Int where 0 <= it < 800
+type Brief = Int where 1 <= it <= 100
+
+test "each outage that's listed far from the changes counts once, however it's split" (
+  outages: [Brief?; 7],
+  declared: List<(FarSecond, Brief)>,
+) {
+  var far = List<Span>()
+  for at, outage in outages {
+    if outage is some(length) { far.push(span(1100 + 110 * at, 1105 + 110 * at + length)) }
+  }
+
+  heard = symptoms.of_kind(:dead_air, far + [span(1000, 1010), span(2000, 2010)])
+  silences = declared.map(((start, length)) => span(1100 + start, 1100 + start + length))
+  found = incidents.find(heard, silences, rate)
+  listed = far.count(outage => found.any(incident => incident.span.overlaps(outage)))
+  expect recurring(found, [1000 * rate, 2000 * rate], night).map(group => group.counts())
+    == [(2, listed)]
+}
+
 type Minute = Int where 0 <= it <= 30
 type Extra = Int where 0 <= it <= 70
 data Slot { start: Minute, minutes: Minute, seconds: Extra }
