@@ -75,7 +75,7 @@
 - A symptom's start doesn't count if it's 2 s or less from the recording's start, and nor does its
   end if it's 2 s or less from the recording's end. If neither end counts, it's "elsewhere".
 - Dead air that declared silence splits is listed in parts, but is one symptom for those rules, from
-  the start of its first part to the end of its last.
+  the start of its first part to the end of its last. So it's one time "elsewhere" at most.
 - The 744 hours that `--until` allows are hours that pass, whatever the clocks do. So 31 days by
   the calendar are refused if the clocks go back in them.
 - Times are whole seconds, and a date with no time means midnight.

@@ -163,9 +163,7 @@ stretch be other sound, such as ticks. Finding clipping, canceling and lost chan
 | Each symptom that was heard is in exactly one incident, apart from what a silence or a tone hides. None is made up. | That the scan doesn't hear the same fault twice, unless it's dead air. |
 | An incident runs from the first sample of its symptoms to the last, and never goes more than 5 s without one. Two incidents are more than 5 s apart, unless joining them would put dead air and declared silence in one. | Which incident gets a symptom that two could take. |
 | The probable kind is the most serious one that lasts at least half as long as any other. | Which kinds are the more serious. |
-| A kind is grouped just when it comes up at two show changes more than two minutes apart. The group lists just the changes at which it came up, and their incidents. | That dead air which a declared silence splits counts for one change at most. |
-
-If such dead air is at no change, each of its parts is counted in the group's "times elsewhere".
+| A kind is grouped just when it comes up at two show changes more than two minutes apart. The group lists just the changes at which it came up, and their incidents. | That dead air which a declared silence splits counts for one change at most, or else as one time elsewhere. |
 
 ### A recording that stops early
 | Proved | Only tested |

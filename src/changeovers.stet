@@ -20,7 +20,7 @@ pub data Occasion { change: Int, incidents: List<Size> }
 pub data Group {
   kind: Kind,
   occasions: List<Occasion>,  // at two changes or more, in order of time
-  elsewhere: Size,            // how many symptoms of this kind weren't at any change
+  elsewhere: Size,            // how many faults of this kind weren't at any change
 }
 
 pub data Recording { length: Size, rate: Rate }
@@ -158,7 +158,11 @@ spec fn count_elsewhere(
   changes: [Int],
   recording: Recording,
 ) -> Int {
-  faults.count(fault => fault.kind == kind and is_elsewhere(fault.extent(), changes, recording))
+  faults.count(fault => {
+    fault.kind == kind
+      and fault.is_first_part()
+      and is_elsewhere(fault.extent(), changes, recording)
+  })
 }
 
 // This goes by symptoms, so that a long incident can't hide the dead air at each handover in it.
@@ -203,7 +207,8 @@ fn group(kind: Kind, found: [Incident], changes: [Int], recording: Recording) ->
   occasions = changes
     .filter(change => placed.any(one => one.has(change)))
     .map(change => Occasion { change, incidents: indexes_with(change, placed) })
-  Group { kind, occasions, elsewhere: placed.sum(one => one.count(place => place is none)) }
+  elsewhere = found.sum(incident => times_elsewhere(incident.symptoms, kind, changes, recording))
+  Group { kind, occasions, elsewhere }
 }
 
 // The change that each symptom of this kind counts for, if any.
@@ -212,11 +217,20 @@ fn places(faults: [Symptom], kind: Kind, changes: [Int], recording: Recording) -
     result.has(change) == has_fault_at(faults, kind, change, changes, recording)
   }
 
-  claim result.count(place => place is none) == count_elsewhere(faults, kind, changes, recording)
-
   faults
     .filter(fault => fault.kind == kind)
     .map(fault => change_at(fault.extent(), changes, recording))
+}
+
+// Dead air that's split is counted at its first part alone.
+fn times_elsewhere(faults: [Symptom], kind: Kind, changes: [Int], recording: Recording) -> Size {
+  claim result == count_elsewhere(faults, kind, changes, recording)
+
+  faults.count(fault => {
+    fault.kind == kind
+      and fault.is_first_part()
+      and change_at(fault.extent(), changes, recording) is none
+  })
 }
 
 fn indexes_with(change: Int, placed: [List<Int?>]) -> List<Size> {

@@ -89,9 +89,9 @@ test "a start or an end counts only if it's more than 2 s inside the recording" 
 
 test "dead air that's split goes by the start of its first part and the end of its last" {
   (dead_air, silence, counts) = each(
-    (span(3000, 4000), span(3900, 3980), (2, 2)),
+    (span(3000, 4000), span(3900, 3980), (2, 1)),
     (span(3000, 4000), span(3990, 4000), (3, 0)),
-    (span(0, 500), span(20, 100), (2, 2)),
+    (span(0, 500), span(20, 100), (2, 1)),
     (span(0, 500), span(0, 10), (3, 0)),
   )
   expect groups_with(dead_air, [silence]).map(found => found.counts()) == [counts]

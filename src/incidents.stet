@@ -239,8 +239,9 @@ fn undeclared_parts(dead_air: Span, silences: [Span], min_length: Int) -> List<S
     }
   }
 
-  // The parts are still one fault.
+  // The parts are still one fault, which is counted once.
   claim every part in result { part.extent() == result[0].extent() }
+  claim every at, part in result { part.is_first_part() == (at == 0) }
 
   parts = dead_air.without(silences).filter(span => span.length() >= min_length)
   whole = if parts.size > 1 { spans.hull_of(parts) } else { none }

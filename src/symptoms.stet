@@ -21,6 +21,9 @@ pub data Symptom {
 // Where the fault really started and ended.
 pub fn Symptom.extent(self) -> Span { @whole else @span }
 
+// A fault has one such part, even if declared silence has split it.
+pub fn Symptom.is_first_part(self) -> Bool { @span.start == @extent().start }
+
 pub fn of_kind(kind: Kind, found: [Span]) -> List<Symptom> {
   found.map(span => Symptom { kind, span })
 }
