@@ -429,6 +429,28 @@ test "a one-off show moves the show changes, and the grid's silence still applie
   })
 }
 
+test "ignored columns may share a name, but one that's read may not" with scenarios {
+  special = """
+    days,start,end,kind,title,Host,Notes,Host,days
+    Mon,2027-01-08 00:00:10,2027-01-08 00:30,show,Special,Ann,,Bo,Tue
+    """
+  week = "Host,days,start,end,kind,title,Host\nAnn,Fri,00:00,01:00,show,Night Owls,Bo\n"
+  command = "- special.csv --weekly week.csv --start 2027-01-08 --rate 1000"
+  night = encode(music(5000) + silence(10_000) + music(5000))
+  with_tool(() => {
+    scenarios.write_file("special.csv", special)
+    scenarios.write_file("week.csv", week)
+    outcome = run_command(command, input: night)
+    expect outcome.exit_code == 1
+      and outcome.stdout.lines()[4..]
+        == ["1  2027-01-08 00:00:05  0:00:10.000  dead air       Night Owls / Special  5000-15000"]
+
+    scenarios.write_file("week.csv", "days,start,end,kind,title,days\nFri,00:00,01:00,show,A,Sat\n")
+    expect run_command("good.raw -w week.csv {settings}")
+      == refused("line 1 of the grid: two columns have the same name")
+  })
+}
+
 test "weekly shows that are just outside the recording still make show changes" with scenarios {
   rows = """
     Sun,23:00,23:59,show,A minute before
