@@ -42,6 +42,42 @@ test "a schedule's days are ignored, like any other column" {
   expect read("days,start,end,kind,title\nweekends,{row}") == read_rows(row)
 }
 
+// Few enough that they often meet. A grid reads `days`, and a schedule doesn't.
+const spare_names: List<Text> = ["Host", " host", "HOST", "", " ", "days", "Days", "titles", "É"]
+type SpareName = Int where 0 <= it < 9
+
+test "what the ignored columns are called makes no difference, wherever they are" (
+  spare: List<(SpareName, u8)>,
+  is_grid: Bool,
+) {
+  needed: List<Text> = if is_grid { ["days"] + columns } else { columns }
+  var header = copy needed, cells = needed.map(name => "my {name}")
+  expected = rows_of("{header.join(",")}\n{cells.join(",")}", needed)
+  for (name, place) in spare {
+    if needed.has(spare_names[name].lower_ascii()) { continue }
+    at = Int(place) % (header.size + 1)
+    header.insert(at, spare_names[name])
+    cells.insert(at, "spare")
+  }
+
+  expect rows_of("{header.join(",")}\n{cells.join(",")}", needed) == expected
+  expect expected.map(row => row.title) == ["my title"]
+}
+
+test "a column that's read is refused if it comes twice, however it's written" {
+  name = columns[each(0..4)]
+  again = each("{name}", " {name.upper_ascii()} ", "\"{name}\"")
+  expect read("\nstart,end,kind,title,Host,{again}\n") fails BadSchedule {
+    line: 2,
+    problem: "two columns have the same name",
+  }
+}
+
+test "each row has as many cells as the header, even if it's blank" {
+  expect complaint("\n{each("a,b,c", "a,b,c,d,e", ",,", " ")}")
+    == "3: a row has a different number of cells than the header"
+}
+
 fn titles(start: Int, end: Int) -> List<Text> {
   read(sample).shows_during(Span { start, end }).map(show => show.title)
 }
