@@ -33,6 +33,7 @@
 9. A tone hides only the stuck buffers that lie wholly within declared tone.
 10. `--until` changes nothing that's reported about the sound that was recorded.
 11. No sample that was recorded is ever called "not recorded".
+12. What an ignored column is called makes no difference, so several may share a name.
 
 ## Other rules
 - A block is silent unless a channel spans 64 sample values and reaches -70 dBFS. So a constant
@@ -80,7 +81,8 @@
   the calendar are refused if the clocks go back in them.
 - Times are whole seconds, and a date with no time means midnight.
 - The rows and columns of a schedule or a grid may be in any order, and other columns are ignored.
-  So is a `days` column in the schedule.
+  So is a `days` column in the schedule. A column that's read is refused if it comes twice, in any
+  letter case.
 - Either file is refused if any cell has a line break (LF or CR), even in the header, a blank row or
   an ignored column. The message gives the line on which that row starts.
 - In a grid, `daily` stands alone, a range has no spaces in it, and `Mon-Mon` is just Monday. Each

@@ -100,28 +100,39 @@ pub fn rows_of(text: Str, needed: [Text]) -> List<Row> fails BadSchedule {
   }
 }
 
+// The library's named reader would refuse any name that comes twice, even one that's ignored.
 fn read_csv(text: Str, needed: [Text]) -> List<Row> {
-  var reader = csv.named_reader(text, ',')
-  refuse_line_breaks(reader.names, reader.line)
-  reader.rename_columns(name => name.trim().lower_ascii())
-  if not needed.all(name => reader.names.has(name)) {
+  var reader = csv.reader(text, ',')
+  header: List<Text> = if reader.next() { reader.row } else { [] }
+  refuse_line_breaks(header, reader.line)
+  names = header.map(name => name.trim().lower_ascii())
+  if needed.any(column => names.count(name => name == column) > 1) {
+    fail csv.ParseError { line: reader.line, kind: :duplicate_column }
+  }
+
+  if not needed.all(name => names.has(name)) {
     fail BadSchedule { line: 1, problem: "the header has to name the columns {needed.join(",")}" }
   }
 
   var rows = List<Row>()
   while reader.next() {
-    refuse_line_breaks(reader.row, reader.line)
+    cells = reader.row
+    if cells.size != names.size {
+      fail csv.ParseError { line: reader.line, kind: :wrong_cell_count }
+    }
+
+    refuse_line_breaks(cells, reader.line)
 
     // A spreadsheet saves a blank row as a line of commas.
-    if reader.row.all(value => value.is_blank()) { continue }
+    if cells.all(value => value.is_blank()) { continue }
 
     rows.push(Row {
       line: reader.line,
-      days: if needed.has("days") { cell(reader, "days") } else { "" },
-      start: cell(reader, "start"),
-      end: cell(reader, "end"),
-      kind: cell(reader, "kind").lower_ascii(),
-      title: cell(reader, "title"),
+      days: if needed.has("days") { cell(cells, names, "days") } else { "" },
+      start: cell(cells, names, "start"),
+      end: cell(cells, names, "end"),
+      kind: cell(cells, names, "kind").lower_ascii(),
+      title: cell(cells, names, "title"),
     })
   }
 
@@ -135,8 +146,8 @@ fn refuse_line_breaks(cells: [Text], line: Int) {
   }
 }
 
-fn cell(reader: csv.Reader, column: Str) -> Str {
-  (reader.get(column) else panic("the header has every column")).trim()
+fn cell(cells: [Text], names: [Text], column: Str) -> Str {
+  cells[names.find(column) else panic("the header has every column")].trim()
 }
 
 pub fn Row.mistake(self, problem: Str) -> BadSchedule { BadSchedule { line: @line, problem } }
