@@ -1,10 +1,7 @@
 # Notes
 
 ## Open questions
-- Should time that wasn't recorded be reported during a declared silence? The ticket for `--until`
-  has it run all the way to TIME as dead air, but rule 3 says that declared silence is never called
-  that. Rule 3 is kept: the silence is cut out, and each part of 5 s or more that's left is an
-  incident. So a logger that quits for a declared silence which lasts until TIME gets no incident.
+None.
 
 ## Rules that must always hold
 1. A stuck buffer is reported only when samples that aren't silent repeat exactly.

@@ -18,12 +18,14 @@ Build it with `stet release -o out/aircheck`, and then:
 - `--start` is the time of its first sample.
 - `--until` (`-u`) is the time at which it should have ended, if you want to be told that it stopped
   early. It's written like `--start`, and has to be after it, by 744 hours (31 days) at most.
+- If an option is repeated, the last one wins, with no warning. So a second `--weekly` drops the
+  first grid, and its declared silences with it.
 - Times are in the machine's zone, or the one in `TZ`. In the hour that comes twice when the clocks
   go back, add the UTC offset, as in `2027-11-07 01:30-04:00`.
 
 The schedule is CSV. Each row is a `show`, a `silence` or a `tone`. Shows need a title and can't
 overlap each other, but a silence or a tone can be anywhere. A cell in quotes can have commas and
-doubled quotes, but no line break.
+doubled quotes, but no line break. Other columns are ignored, whatever they're called.
 
     start,end,kind,title
     2027-01-07 22:00,2027-01-08 00:00,show,Night Owls
@@ -110,19 +112,36 @@ have to be above 35 Hz, at least a semitone apart and about 0.4 to 1.5 s long, w
 
 ## What "No incidents" leaves out
 These aren't found:
-- A recording that stops early, unless you pass `--until`.
-- A lost input that hums or hisses above -25 dBFS, or above -40 dBFS for less than 2 minutes.
-- A lost input that ticks once a second or more.
+- A recording that stops early, unless you pass `--until`. Even then, not one that stops during a
+  declared silence which lasts until that time.
+- Under 5 s of silence at the end of the recording, with under 5 s missing after it. They don't add up.
+- A silence under 5.1 s that's out of step with the tenths of a second.
 - Shorter dropouts: holes under 2 s, however many there are, and holes under 5 s that are more than
   2 s apart or whose run is under 30 s.
-- A lost input that flutters between silence and faint hiss, or that hisses between -50 and
-  -40 dBFS for less than 30 s. At most it's listed as a quiet passage.
-- One lost channel that still hisses above -60 dBFS.
+- A lost input that hums or hisses above -25 dBFS, or above -40 dBFS for less than 2 minutes.
+- A lost input that ticks once a second or more.
+- A lost input that flutters between silence and faint hiss, whose hum beats slowly or wavers by a
+  semitone, or that hisses between -50 and -40 dBFS for less than 30 s. At most it's listed as a
+  quiet passage.
+- One lost channel that still hisses above -60 dBFS, or while the other is below -40 dBFS.
+- One inverted channel on wide stereo, whose channels had a correlation under 0.5.
 - A buffer that's stuck in one channel only, or that's longer than 2 s.
+- A stuck buffer whose samples are changed afterward, as by dither. A lossy encoder is likely to do
+  that too, which matters if the logger records the public stream.
 - A buffer that really is stuck, but only during declared tone. Nor is a missing tone noticed.
 - Clipping just below full scale, or that happened upstream and was then turned down.
-- Any fault in a format that isn't recognized, such as big-endian samples, bare AAC or MPEG-2.5.
+- Full-scale hash, as when a byte slips in the middle of the recording and later slips back.
+- Any fault in a format that isn't recognized, such as big-endian samples, MP2, bare AAC or MPEG-2.5.
   Those are read as healthy noise.
+
+## What else can mislead
+- One long fault can be shown as recurring at show changes, if something breaks it for over 5 s at
+  each, such as an hourly tone during an outage. For a channel fault, a 3 s pause is enough.
+- A tone that exactly fills its declared time, and is followed by digital silence, can be reported as
+  a stuck buffer, since the first zero continues its wave. Declare a second more.
+- What's added to a file during the scan isn't checked, and there's no warning that it grew.
+- A fault that comes every few seconds for days on end makes the report slow: half a minute for a
+  week, and several minutes or more for a month.
 
 The thresholds haven't been tried on a real station's output.
 
@@ -141,9 +160,9 @@ These limits apply to all of them:
 ### Listening
 | Proved | Only tested |
 |-|-|
-| The whole recording is scanned. What's found, and where, doesn't depend on how it arrives in chunks. Nor does whether it's refused for its format. | Recognizing each format. The MP3 frames in the tests are made up. |
+| The whole recording is scanned. What's found, and where, doesn't depend on how it arrives in chunks. Nor does whether it's refused for its format. One that starts with an ID3v2.2, 2.3 or 2.4 tag is always refused. | Recognizing each other format. The MP3 frames in the tests are made up. |
 | Where a stuck buffer is found, a block that isn't silent plays exactly, at least three times. | That every one is found, from its first sample to its last, and that it has to last 1, 3 or 6 s. |
-| Given how each tenth of a second sounds, dead air and quiet passages are found exactly by rule 4 in NOTES.md, and no sample is both. So 5 s that measure below -70 dBFS are always heard as dead air. | Measuring each tenth of a second, the levels in dBFS, and judging whether two tenths sound alike. Those are what tell soft music from hiss. |
+| Given how each tenth of a second sounds, dead air and quiet passages are found exactly by rule 4 in NOTES.md, and no sample is both. So 5 s that measure below -70 dBFS are always heard as dead air, and so is every run of dropouts. | Measuring each tenth of a second, the levels in dBFS, judging whether two tenths sound alike, and hearing steps between notes. Those are what tell soft music from hiss and hum. |
 
 That rule counts whole tenths, so a silence under 5.1 s can be missed. It also lets 8% of a steady
 stretch be other sound, such as ticks. Finding clipping, canceling and lost channels is only tested.
@@ -173,7 +192,8 @@ stretch be other sound, such as ticks. Finding clipping, canceling and lost chan
 
 ### The tests
 All of them use made-up sound. Stuck buffers are checked against a search of every start and block
-length. Clipping, channel faults and up to 744 hours of missing time are checked against plain
-models. One test pipes a whole night through the built program. Another compares its reports from
+length. Dropouts, clipping, channel faults and up to 744 hours of missing time are checked against
+plain models. Random tunes over a held chord or hiss must not be dead air, and six kinds of hum must.
+One test pipes a whole night through the built program. Another compares its reports from
 random grids with those from the same rows with dates, for up to eight days and across changes of
 the clocks.
