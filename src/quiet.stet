@@ -255,16 +255,12 @@ pub fn Levels.stretches(self) -> Stretches {
     if every sound in @sounds[start..start + 50] { sound.power < inaudible } {
       is_steady(@sounds, start, 50, faint)
     }
-  } by {
-    prove every sound in @sounds[start..start + 50] { not sound.is_step }
   }
 
   prove every at: Int {
     if @is_in_dropouts(at) {
       any hole in max(at - 20, 0)..min(at + 1, @sounds.size) { @sounds[hole].power < inaudible }
     }
-  } by {
-    prove @is_amid_holes(at)
   }
 
   is_lost = @lost_windows()

@@ -122,7 +122,6 @@ pub fn bridged(flags: [Bool], max_gap: Size) -> List<Bool> {
 
   var filled = copy flags, previous: Int? = none
   for done, is_set in flags {
-    invariant filled.size == flags.size
     invariant if previous is some(last) { 0 <= last < done and flags[last] }
     invariant every at in (previous else -1) + 1..done { not flags[at] }
     invariant every at in 0..flags.size {
