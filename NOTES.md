@@ -39,9 +39,7 @@ None.
   dead air.
 - A drone's sound may change, if each part holds for 30 s. One window that's in no steady stretch
   starts its 2 minutes again.
-- A held, unchanging note or chord that's quiet and long enough can't be told from hum, and is
-  called dead air. So are slow chords that are much alike. Noise in a band of 100 Hz or less, other
-  than rumble, can pass for a quiet passage.
+- Noise in a band of 100 Hz or less, other than rumble, can pass for a quiet passage.
 - A stretch is steady if its last window is within 10 dB of its first, and 92% of its windows are
   like the first in level and texture. Its first 5 s and its last 5 s have to be steady too. The
   other windows, such as ticks, count as dead air however loud they are: up to 0.4 s near an end,
@@ -92,8 +90,8 @@ None.
 - Weekly shows that meet make a show change, even if they have the same title.
 - An empty recording is refused, and so is one that starts like a WAV, AIFF, FLAC or Ogg file. One
   that ends in the middle of a sample gets its report, and then exits with 2.
-- A recording that starts with an ID3v2.2, 2.3 or 2.4 tag is refused as MP3, whatever the tag's length
-  and whatever follows it.
+- A recording that starts with an ID3v2.2, 2.3 or 2.4 tag is refused as MP3, whatever the tag's
+  length and whatever follows it.
 - A recording is refused as M4A if its fifth to eighth bytes are `ftyp`. It's refused as MP3 if
   three headers of MPEG-1 or MPEG-2 Layer III follow each other, each where the frame before ends,
   and the first starts in the first 4096 bytes. The third frame may be cut off. Raw samples that

@@ -114,7 +114,7 @@ have to be above 35 Hz, at least a semitone apart and about 0.4 to 1.5 s long, w
 These aren't found:
 - A recording that stops early, unless you pass `--until`. Even then, not one that stops during a
   declared silence which lasts until that time.
-- Under 5 s of silence at the end of the recording, with under 5 s missing after it. They don't add up.
+- Under 5 s of silence at the end of the recording, with under 5 s missing after it.
 - A silence under 5.1 s that's out of step with the tenths of a second.
 - Shorter dropouts: holes under 2 s, however many there are, and holes under 5 s that are more than
   2 s apart or whose run is under 30 s.

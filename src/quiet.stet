@@ -60,7 +60,7 @@ const drone_seconds = 120
 // A hole is inaudible throughout. Holes that are close together make a run of dropouts.
 const hole_windows = 2 * pcm.windows_per_second
 const max_gap_windows = 2 * pcm.windows_per_second
-const dropout_windows = 30 * pcm.windows_per_second
+const dropout_run_windows = 30 * pcm.windows_per_second
 
 const edge_windows = dead_air_seconds * pcm.windows_per_second
 
@@ -99,7 +99,7 @@ pub fn Levels.add(edit self, frames: [Frame], reading: meter.Reading) {
 
   power = reading.loudness()
   may_be_lost = power < moderate * wander_ratio
-  pitch = if may_be_lost and power >= inaudible {
+  tone = if may_be_lost and power >= inaudible {
     notes.clear_tone(frames, reading.left + reading.right)
   } else {
     none
@@ -108,7 +108,7 @@ pub fn Levels.add(edit self, frames: [Frame], reading: meter.Reading) {
   @sounds.push(Sound {
     power,
     texture: if may_be_lost { texture.of(frames, @window) } else { texture.blank() },
-    is_step: @tracker.add(pitch),
+    is_step: @tracker.add(tone),
   })
 
   @length += frames.size
@@ -251,12 +251,14 @@ pub fn Levels.stretches(self) -> Stretches {
       or every position in span.start..span.end { @has_dipped_below(quiet, position) }
   }
 
+  // Inaudible windows are all alike, and have no steps.
   prove every start in 0..@sounds.size - 49 {
     if every sound in @sounds[start..start + 50] { sound.power < inaudible } {
       is_steady(@sounds, start, 50, faint)
     }
   }
 
+  // However loud the sound among dropouts is, it comes soon after a hole.
   prove every at: Int {
     if @is_in_dropouts(at) {
       any hole in max(at - 20, 0)..min(at + 1, @sounds.size) { @sounds[hole].power < inaudible }
@@ -350,7 +352,7 @@ fn Levels.dropout_windows(self) -> List<Bool> {
     @is_amid_holes(at) == (0 <= at < @sounds.size and is_in_run[at])
   }
 
-  @long_runs(is_in_run, dropout_windows * @window)
+  @long_runs(is_in_run, dropout_run_windows * @window)
 }
 
 // Keeps just the runs of flags whose windows have `min_length` samples or more.

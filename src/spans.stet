@@ -137,7 +137,7 @@ pub fn bridged(flags: [Bool], max_gap: Size) -> List<Bool> {
 }
 
 // Whether `at` is at or between two set flags before `end`, with at most `max_gap` between them.
-pub spec fn is_bridged(at: Int, flags: [Bool], end: Int, max_gap: Int) -> Bool {
+spec fn is_bridged(at: Int, flags: [Bool], end: Int, max_gap: Int) -> Bool {
   any before in 0..at + 1 {
     any after in at..min(end, flags.size) {
       flags[before] and flags[after] and after - before - 1 <= max_gap
