@@ -131,11 +131,20 @@ fn talk(phrases: [Phrase], floor: i16) -> List<Frame> {
   phrases.flat_map(one => square_wave(100 * one.pause, floor) + music(100 * one.tenths))
 }
 
-// The length of the last phrases that are just gaps between holes, with their pauses.
+// The length of the last phrases that are just gaps between holes, with their pauses. A pause
+// that's too short for a hole is part of a gap.
 fn length_of_dropouts(phrases: [Phrase], floor: i16) -> Int {
   if floor > 0 { return 0 }
-  first = (phrases.find_last_where(one => one.pause < 20 or one.tenths > 20) else -1) + 1
-  100 * phrases[first..].sum(one => one.pause + one.tenths)
+
+  var tenths = 0, gap = 0
+  for one in reverse phrases {
+    gap += one.tenths
+    if gap > 20 { break }
+    gap += one.pause
+    if one.pause >= 20 { tenths += replace(edit gap, 0) }
+  }
+
+  100 * tenths
 }
 
 test "dead air takes in none of the talk before or after it, but for dropouts" (
@@ -151,9 +160,9 @@ test "dead air takes in none of the talk before or after it, but for dropouts" (
 }
 
 test "talk between holes joins a long silence, and talk between pauses over faint hum doesn't" {
-  (floor, start) = each((0, 1000), (30, 5000))
-  lead = talk([Phrase { tenths: 10, pause: 30 }], i16(floor))
-  expect amid_music(lead + square_wave(30_000, i16(floor))) == only_lost(start, 35_000)
+  (floor, start) = each((0, 1000), (30, 4100))
+  lead = talk([Phrase { tenths: 5, pause: 20 }, Phrase { tenths: 5, pause: 1 }], i16(floor))
+  expect amid_music(lead + square_wave(30_000, i16(floor))) == only_lost(start, 34_100)
 }
 
 // The dead air among holes like these, in tenths: each long run, and any other hole of 5 s.
