@@ -23,6 +23,53 @@ fn with_tool(scene: fn()) {
   scenarios.run(main, autostart: false, files: files, scene)
 }
 
+// Runs the command on a recording. `schedule` and `grid` are the rows of those files, without their
+// headers. It runs twice, since a file and standard input have to give the same answer.
+pub fn check(
+  recording: [u8],
+  schedule: Str? = none,
+  grid: Str? = none,
+  start: Str = "2027-01-08",
+  until: Str? = none,
+  rate: Int = sounds.rate,
+) -> CommandResult {
+  var arguments = "--start '{start}' --rate {rate}", outcome = CommandResult {}
+  if until is some(time) { arguments += " --until '{time}'" }
+
+  scenarios.run(main, autostart: false, () => {
+    if schedule is some(rows) {
+      scenarios.write_file("schedule.csv", "start,end,kind,title\n{rows}\n")
+      arguments += " schedule.csv"
+    }
+
+    if grid is some(rows) {
+      scenarios.write_file("week.csv", "days,start,end,kind,title\n{rows}\n")
+      arguments += " --weekly week.csv"
+    }
+
+    outcome = run_command("- {arguments}", input: recording)
+    scenarios.write_file("night.raw", recording)
+    expect run_command("night.raw {arguments}") == outcome
+  })
+
+  outcome
+}
+
+// A report opens with the "Checked" line and a blank one. If it has incidents, their count and the
+// names of the columns come next.
+const opening_lines = 2
+const table_heading_lines = 2
+
+pub fn has_no_incidents(outcome: CommandResult) -> Bool {
+  outcome.exit_code == 0 and outcome.stdout.lines()[opening_lines..] == ["No incidents."]
+}
+
+// The lines of a report from its first incident to its end.
+pub fn incident_lines(outcome: CommandResult) -> List<Text> {
+  expect outcome.exit_code == 1
+  outcome.stdout.lines()[opening_lines + table_heading_lines..].map(line => "{line}")
+}
+
 fn check_input(input: [u8]) -> CommandResult { run_command("- plan.csv {settings}", input: input) }
 
 test "a healthy recording has no incidents" with scenarios {
@@ -70,149 +117,16 @@ test "a bad night gives each incident's time, probable kind and show" with scena
   })
 }
 
-test "a declared silence is no incident, but an overrun of five seconds is" with scenarios {
-  // The declaration is from 10 s to 30 s.
-  command = "- plan.csv --start '2027-01-08 00:00:20' --rate 200"
-  with_tool(() => {
-    declared = run_command(command, input: encode(music(2000) + silence(4980) + music(200)))
-    expect declared.exit_code == 0 and declared.stdout.ends_with("No incidents.\n")
-
-    overrun = run_command(command, input: encode(music(2000) + silence(5000) + music(200)))
-    expect overrun.exit_code == 1
-      and overrun.stdout.lines()[4..]
-        == ["1  2027-01-08 00:00:50  0:00:05.000  dead air       Slow Hours  6000-7000"]
-  })
-}
-
-test "an announcer who follows a declared silence isn't dead air, unless it's like a dropout"
-    with scenarios {
-  // The silence is declared. Then come about two seconds of speech, and a pause.
-  plan_text = "start,end,kind,title\n2027-01-08 04:00,2027-01-08 04:01,silence,"
-  (speech, pause, exit_code, last_line) = each(
-    (2100, 3000, 0, "No incidents."),
-    (2000, 2900, 0, "No incidents."),
-    (2000, 3000, 1, "1  2027-01-08 04:01:00  0:00:05.000  dead air       (no show)  60000-65000"),
-  )
-  night = silence(60_000) + music(speech) + silence(pause) + music(1000)
-  with_tool(() => {
-    scenarios.write_file("check.csv", plan_text)
-    outcome = run_command("- check.csv -s '2027-01-08 04:00' -r 1000", input: encode(night))
-    expect outcome.stdout.lines()[2 + 2 * exit_code..] == [last_line]
-    expect outcome.exit_code == exit_code
-  })
-}
-
 // Checks a recording that starts at midnight, against a schedule with these rows.
 fn check_night(night: [Frame], rows: Str) -> CommandResult {
   scenarios.write_file("night.csv", "start,end,kind,title\n{rows}\n")
   run_command("- night.csv --start 2027-01-08 --rate 1000", input: encode(night))
 }
 
-const one_show = "2027-01-08 00:00,2027-01-08 01:00,show,Night Owls"
-
-test "a lost input that hums or hisses loudly is dead air" with scenarios {
-  with_tool(() => {
-    outcome = check_night(each(hum(130_000, -30.0), hiss(130_000, -35.0)), one_show)
-    expect outcome.exit_code == 1
-      and outcome.stdout.lines()[4..]
-        == ["1  2027-01-08 00:00:00  0:02:10.000  dead air       Night Owls  0-130000"]
-  })
-}
-
-// Three seconds of loud sound on each side of the hum.
-fn humming_night(seconds: Size) -> List<Frame> {
-  hiss(3000, -12.0) + hum(1000 * seconds, -30.0) + hiss(3000, -12.0)
-}
-
-test "loud hum has to last two minutes" with scenarios {
-  with_tool(() => {
-    expect check_night(humming_night(120), one_show) == CommandResult {
-      exit_code: 1,
-      stdout: """
-        Checked 2027-01-08 00:00:00 to 2027-01-08 00:02:06 (126000 samples at 1000 Hz).
-
-        1 incident:
-        #  Time                 Length       Probable kind  Show        Samples
-        1  2027-01-08 00:00:03  0:02:00.000  dead air       Night Owls  3000-123000
-
-        """,
-    }
-
-    shorter = check_night(humming_night(119), one_show)
-    expect shorter.exit_code == 0 and shorter.stdout.lines()[2..] == ["No incidents."]
-  })
-}
-
-test "declared silence counts toward the two minutes, but isn't dead air" with scenarios {
-  rows = "{one_show}\n2027-01-08 00:00:20,2027-01-08 00:01:50,silence,Transmitter check"
-  with_tool(() => {
-    outcome = check_night(humming_night(120), rows)
-    expect outcome.exit_code == 1
-      and outcome.stdout.lines()[4..] == [
-        "1  2027-01-08 00:00:03  0:00:17.000  dead air       Night Owls  3000-20000",
-        "2  2027-01-08 00:01:50  0:00:13.000  dead air       Night Owls  110000-123000",
-      ]
-  })
-}
-
-test "hum in a declared silence is no incident, however loud it is" with scenarios {
-  rows = "2027-01-08 00:00,2027-01-08 00:02:10,silence,"
-  with_tool(() => {
-    outcome = check_night(hum(130_000, each(-45.0, -26.0, -10.0)), rows)
-    expect outcome.exit_code == 0 and outcome.stdout.lines()[2..] == ["No incidents."]
-  })
-}
-
-// Holes of digital silence, with sound between each one and the next.
-fn dropouts(count: Size, hole: Size, between: Size) -> List<Frame> {
-  var sound = silence(hole)
-  for seed in 1..count { sound += music(between, seed: u64(seed)) + silence(hole) }
-  sound
-}
-
-test "a stream that keeps dropping out is dead air throughout" with scenarios {
-  with_tool(() => {
-    outcome = check_night(music(5000) + dropouts(8, 4000, 1000) + music(5000), one_show)
-    expect outcome.exit_code == 1
-      and outcome.stdout.lines()[4..]
-        == ["1  2027-01-08 00:00:05  0:00:39.000  dead air       Night Owls  5000-44000"]
-  })
-}
-
-test "a run of dropouts has to last half a minute" with scenarios {
-  shorter = silence(2000) + music(1900) + dropouts(7, 2000, 2000)
-  night = music(3000) + dropouts(8, 2000, 2000) + music(7000) + shorter + music(3000)
-  with_tool(() => {
-    outcome = check_night(night, one_show)
-    expect outcome.exit_code == 1
-      and outcome.stdout.lines()[4..]
-        == ["1  2027-01-08 00:00:03  0:00:30.000  dead air       Night Owls  3000-33000"]
-  })
-}
-
-test "holes under two seconds, or further apart than that, make no run" with scenarios {
-  night =
-    music(3000) + dropouts(12, 1900, 1000) + music(3000) + dropouts(6, 4000, 2100) + music(3000)
-  with_tool(() => {
-    outcome = check_night(night, one_show)
-    expect outcome.exit_code == 0 and outcome.stdout.lines()[2..] == ["No incidents."]
-  })
-}
-
-test "declared silence counts toward a run of dropouts, but isn't dead air" with scenarios {
-  rows = "{one_show}\n2027-01-08 00:00:15,2027-01-08 00:00:40,silence,"
-  with_tool(() => {
-    outcome = check_night(music(5000) + dropouts(8, 4000, 1000) + music(5000), rows)
-    expect outcome.exit_code == 1
-      and outcome.stdout.lines()[4..]
-        == ["1  2027-01-08 00:00:05  0:00:10.000  dead air       Night Owls  5000-15000"]
-  })
-}
-
 test "tones that touch hide a stuck buffer, but one that overruns is reported whole"
     with scenarios {
   rows = """
-    {one_show}
+    2027-01-08 00:00,2027-01-08 01:00,show,Night Owls
     2027-01-08 00:00:03,2027-01-08 00:00:05,tone,
     2027-01-08 00:00:05,2027-01-08 00:00:07,tone,
     2027-01-08 00:00:20,2027-01-08 00:00:24,tone,Line-up
@@ -224,85 +138,6 @@ test "tones that touch hide a stuck buffer, but one that overruns is reported wh
     expect outcome.exit_code == 1
       and outcome.stdout.lines()[4..] == [
         "1  2027-01-08 00:00:20  0:00:04.001  stuck buffer of 7 samples  Night Owls  20000-24001",
-      ]
-  })
-}
-
-// Checks 140 s of two shows, with silence between each pair of seconds in `gaps`.
-fn check_gaps(begins: Str, change: Str, ends: Str, gaps: [(Int, Int)]) -> CommandResult {
-  var night = music(140_000)
-  for (start, end) in gaps {
-    night[1000 * start..1000 * end].fill(Frame { left: 0, right: 0 })
-  }
-
-  check_night(night, "{begins},{change},show,Night Owls\n{change},{ends},show,Slow Hours")
-}
-
-test "an outage that lasts until the recording stops doesn't count for that change" with scenarios {
-  with_tool(() => {
-    outcome = check_gaps("2027-01-07 23:00", "2027-01-08 00:00:10", "2027-01-08 00:02:20", [
-      (5, 15),
-      (75, 140),
-    ])
-    expect outcome.exit_code == 1
-      and outcome.stdout.lines()[4..] == [
-        "1  2027-01-08 00:00:05  0:00:10.000  dead air       Night Owls / Slow Hours  5000-15000",
-        "2  2027-01-08 00:01:15  0:01:05.000  dead air       Slow Hours               75000-140000",
-      ]
-  })
-}
-
-fn check_early_gaps(gaps: [(Int, Int)]) -> CommandResult {
-  check_gaps("2027-01-08 00:00", "2027-01-08 00:02:10", "2027-01-08 01:00", gaps)
-}
-
-test "nor does one that began before the recording did" with scenarios {
-  with_tool(() => {
-    outcome = check_early_gaps([(0, 65), (125, 135)])
-    expect outcome.exit_code == 1
-      and outcome.stdout.lines()[4..] == [
-        "1  2027-01-08 00:00:00  0:01:05.000  dead air       Night Owls               0-65000",
-        "2  2027-01-08 00:02:05  0:00:10.000  dead air       Night Owls / Slow Hours  125000-135000",
-      ]
-  })
-}
-
-test "a fault that the recording cuts off still counts by its other end" with scenarios {
-  with_tool(() => {
-    expect check_early_gaps([(0, 10), (125, 140)]).stdout.lines()[4..] == [
-      "1  2027-01-08 00:00:00  0:00:10.000  dead air       Night Owls               0-10000",
-      "2  2027-01-08 00:02:05  0:00:15.000  dead air       Night Owls / Slow Hours  125000-140000",
-      "",
-      "Recurring dead air, at 2 of 2 show changes:",
-      "  2027-01-08 00:00:00  (no show) -> Night Owls   #1",
-      "  2027-01-08 00:02:10  Night Owls -> Slow Hours  #2",
-    ]
-  })
-}
-
-test "an outage that declared silence splits is listed in parts, but is one time elsewhere"
-    with scenarios {
-  rows = """
-    2027-01-07 23:00,2027-01-08 00:00:10,show,A
-    2027-01-08 00:00:10,2027-01-08 00:02:20,show,B
-    2027-01-08 00:02:20,2027-01-08 01:00,show,C
-    2027-01-08 00:03:32,2027-01-08 00:03:36,silence,
-    2027-01-08 00:03:42,2027-01-08 00:03:46,silence,
-    """
-  at_changes = music(10_000) + silence(6000) + music(124_000) + silence(6000)
-  with_tool(() => {
-    outcome = check_night(at_changes + music(59_000) + silence(30_000) + music(5000), rows)
-    expect outcome.exit_code == 1
-      and outcome.stdout.lines()[4..] == [
-        "1  2027-01-08 00:00:10  0:00:06.000  dead air       B     10000-16000",
-        "2  2027-01-08 00:02:20  0:00:06.000  dead air       C     140000-146000",
-        "3  2027-01-08 00:03:25  0:00:07.000  dead air       C     205000-212000",
-        "4  2027-01-08 00:03:36  0:00:06.000  dead air       C     216000-222000",
-        "5  2027-01-08 00:03:46  0:00:09.000  dead air       C     226000-235000",
-        "",
-        "Recurring dead air, at 2 of 2 show changes, and 1 time elsewhere:",
-        "  2027-01-08 00:00:10  A -> B  #1",
-        "  2027-01-08 00:02:20  B -> C  #2",
       ]
   })
 }
