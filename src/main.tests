@@ -13,7 +13,8 @@ const plan = """
 
 const settings = "--start '2027-01-07 23:59:30' --rate 1000"
 
-fn with_tool(scene: fn()) {
+// Runs a scene on a machine that has plan.csv, bad.csv and good.raw, which is 3 s of music.
+pub fn with_tool(scene: fn()) {
   recording = encode(music(3000))
   files: List<(Str, [u8])> = [
     ("plan.csv", plan.bytes),
@@ -123,25 +124,6 @@ fn check_night(night: [Frame], rows: Str) -> CommandResult {
   run_command("- night.csv --start 2027-01-08 --rate 1000", input: encode(night))
 }
 
-test "tones that touch hide a stuck buffer, but one that overruns is reported whole"
-    with scenarios {
-  rows = """
-    2027-01-08 00:00,2027-01-08 01:00,show,Night Owls
-    2027-01-08 00:00:03,2027-01-08 00:00:05,tone,
-    2027-01-08 00:00:05,2027-01-08 00:00:07,tone,
-    2027-01-08 00:00:20,2027-01-08 00:00:24,tone,Line-up
-    """
-  block = music(7, seed: 5)
-  night = music(3000) + looped(block, 4000) + music(13_000) + looped(block, 4001) + music(5999)
-  with_tool(() => {
-    outcome = check_night(night, rows)
-    expect outcome.exit_code == 1
-      and outcome.stdout.lines()[4..] == [
-        "1  2027-01-08 00:00:20  0:00:04.001  stuck buffer of 7 samples  Night Owls  20000-24001",
-      ]
-  })
-}
-
 fn refused(message: Str) -> CommandResult {
   CommandResult { exit_code: 2, stderr: "aircheck: {message}\n" }
 }
@@ -170,100 +152,6 @@ fn check_week(night: [Frame], rows: Str, arguments: Str) -> CommandResult {
   run_command("- {arguments} --weekly week.csv --rate 1000", input: encode(night))
 }
 
-test "a grid can stand in for the schedule, for a file or for standard input" with scenarios {
-  rows = """
-    Mon-Fri,22:00,00:00,show,Night Owls
-    Mon-Fri,00:00,02:00,show,Slow Hours
-    sat SUN Sat,00:00,02:00,show,Weekend
-    """
-  night = music(15_000) + silence(12_000) + music(5000)
-  with_tool(() => {
-    outcome = check_week(night, rows, "--start '2027-01-08 23:59:40'")
-    expect outcome == CommandResult {
-      exit_code: 1,
-      stdout: """
-        Checked 2027-01-08 23:59:40 to 2027-01-09 00:00:12 (32000 samples at 1000 Hz).
-
-        1 incident:
-        #  Time                 Length       Probable kind  Show                  Samples
-        1  2027-01-08 23:59:55  0:00:12.000  dead air       Night Owls / Weekend  15000-27000
-
-        """,
-    }
-
-    scenarios.write_file("night.raw", encode(night))
-    expect run_command("night.raw -w week.csv -s '2027-01-08 23:59:40' -r 1000") == outcome
-  })
-}
-
-test "a row's days are those on which it starts" with scenarios {
-  rows = """
-    Fri-Mon,23:00,03:00,show,Long Weekend
-    Tue-Thu,23:00,03:00,show,Midweek
-    Tue,01:00:05,01:00:15,silence,
-    Mon,01:00:15,01:00:30,silence,
-    """
-  with_tool(() => {
-    outcome = check_week(music(5000) + silence(20_000) + music(5000), rows, "-s '2027-01-12 01:00'")
-    expect outcome.exit_code == 1
-      and outcome.stdout.lines()[4..]
-        == ["1  2027-01-12 01:00:15  0:00:10.000  dead air       Long Weekend  15000-25000"]
-  })
-}
-
-test "the hourly pips are no incident" with scenarios {
-  rows = "daily,22:00,06:00,show,Overnight\nFri,*:59:53,*:00:03,tone,Pips"
-  night = music(4000) + looped(music(1000, seed: 5), 8000) + music(4000)
-  with_tool(() => {
-    friday = check_week(night, rows, "-s '2027-01-08 23:59:50'")
-    expect friday.exit_code == 0 and friday.stdout.lines()[2..] == ["No incidents."]
-    expect check_week(night, rows, "-s '2027-01-09 23:59:50'").stdout.contains("stuck buffer")
-  })
-}
-
-test "a tone is left out before symptoms are joined, and excuses no dead air" with scenarios {
-  rows = "daily,03:00,06:00,show,Dawn Chorus\ndaily,04:00,04:01,tone,Line-up"
-  night =
-    music(5000) + silence(6000) + looped(music(7, seed: 5), 8000) + silence(6000) + music(5000)
-  with_tool(() => {
-    outcome = check_week(night, rows, "-s '2027-01-08 04:00'")
-    expect outcome.exit_code == 1
-      and outcome.stdout.lines()[4..] == [
-        "1  2027-01-08 04:00:05  0:00:06.000  dead air       Dawn Chorus  5000-11000",
-        "2  2027-01-08 04:00:19  0:00:06.000  dead air       Dawn Chorus  19000-25000",
-      ]
-  })
-}
-
-test "a one-off show moves the show changes, and the grid's silence still applies" with scenarios {
-  rows = """
-    Thu,22:00,00:01,show,Night Owls
-    Fri,00:01,03:00,show,Slow Hours
-    daily,*:00:40,*:00:50,silence,
-    """
-  special = "start,end,kind,title\n2027-01-08 00:00:10,2027-01-08 00:02:20,show,Election Special"
-  night = music(7000)
-    + silence(6000)
-    + music(27_000)
-    + silence(10_000)
-    + music(88_000)
-    + silence(6000)
-    + music(6000)
-  with_tool(() => {
-    scenarios.write_file("special.csv", special)
-    outcome = check_week(night, rows, "special.csv -s 2027-01-08")
-    expect outcome.exit_code == 1
-      and outcome.stdout.lines()[4..] == [
-        "1  2027-01-08 00:00:07  0:00:06.000  dead air       Night Owls / Election Special  7000-13000",
-        "2  2027-01-08 00:02:18  0:00:06.000  dead air       Election Special / Slow Hours  138000-144000",
-        "",
-        "Recurring dead air, at 2 of 2 show changes:",
-        "  2027-01-08 00:00:10  Night Owls -> Election Special  #1",
-        "  2027-01-08 00:02:20  Election Special -> Slow Hours  #2",
-      ]
-  })
-}
-
 test "ignored columns may share a name, but one that's read may not" with scenarios {
   special = """
     days,start,end,kind,title,Host,Notes,Host,days
@@ -283,23 +171,6 @@ test "ignored columns may share a name, but one that's read may not" with scenar
     scenarios.write_file("week.csv", "days,start,end,kind,title,days\nFri,00:00,01:00,show,A,Sat\n")
     expect run_command("good.raw -w week.csv {settings}")
       == refused("line 1 of the grid: two columns have the same name")
-  })
-}
-
-test "weekly shows that are just outside the recording still make show changes" with scenarios {
-  rows = """
-    Sun,23:00,23:59,show,A minute before
-    Sun,23:59:30,23:59:40,show,Before
-    Mon,00:02:20,00:02:30,show,After
-    Mon,00:03:10,01:00,show,A minute after
-    """
-  night = music(3000) + silence(6000) + music(112_000) + silence(6000) + music(3000)
-  with_tool(() => {
-    expect check_week(night, rows, "-s 2027-01-11").stdout.lines()[7..] == [
-      "Recurring dead air, at 2 of 6 show changes:",
-      "  2027-01-10 23:59:40  Before -> (no show)  #1",
-      "  2027-01-11 00:02:20  (no show) -> After   #2",
-    ]
   })
 }
 
