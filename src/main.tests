@@ -24,6 +24,8 @@ pub fn with_tool(scene: fn()) {
   scenarios.run(main, autostart: false, files: files, scene)
 }
 
+pub const new_york = "EST5EDT,M3.2.0,M11.1.0"
+
 // Runs the command on a recording. `schedule` and `grid` are the rows of those files, without their
 // headers. It runs twice, since a file and standard input have to give the same answer.
 pub fn check(
@@ -33,6 +35,7 @@ pub fn check(
   start: Str = "2027-01-08",
   until: Str? = none,
   rate: Int = sounds.rate,
+  zone: Str = "UTC0",
 ) -> CommandResult {
   var arguments = "--start '{start}' --rate {rate}", outcome = CommandResult {}
   if until is some(time) { arguments += " --until '{time}'" }
@@ -48,9 +51,9 @@ pub fn check(
       arguments += " --weekly week.csv"
     }
 
-    outcome = run_command("- {arguments}", input: recording)
+    outcome = run_command("TZ={zone} - {arguments}", input: recording)
     scenarios.write_file("night.raw", recording)
-    expect run_command("night.raw {arguments}") == outcome
+    expect run_command("TZ={zone} night.raw {arguments}") == outcome
   })
 
   outcome
@@ -124,7 +127,7 @@ fn check_night(night: [Frame], rows: Str) -> CommandResult {
   run_command("- night.csv --start 2027-01-08 --rate 1000", input: encode(night))
 }
 
-fn refused(message: Str) -> CommandResult {
+pub fn refused(message: Str) -> CommandResult {
   CommandResult { exit_code: 2, stderr: "aircheck: {message}\n" }
 }
 
@@ -200,194 +203,6 @@ test "it needs a schedule or a grid, and each one that's named has to be there" 
       == refused("can't read the grid: \"x\": no such file or folder")
     expect check_week(music(3000), "", "x -s 2027-01-08")
       == refused("\"x\": no such file or folder")
-  })
-}
-
-const four_shows = """
-  2027-01-07 22:00,2027-01-08 00:00,show,Night Owls
-  2027-01-08 00:00,2027-01-08 03:00,show,Slow Hours
-  2027-01-08 03:00,2027-01-08 06:00,show,Dawn Chorus
-  2027-01-08 06:00,2027-01-08 09:00,show,Breakfast
-  """
-
-// Checks a recording at 100 Hz, against a schedule with these rows.
-fn check_until(input: [u8], arguments: Str, rows: Str = four_shows) -> CommandResult {
-  scenarios.write_file("night.csv", "start,end,kind,title\n{rows}\n")
-  scenarios.write_file("night.raw", input)
-  run_command("night.raw night.csv {arguments} --rate 100")
-}
-
-const two_to_six = "--start '2027-01-08 02:00' --until '2027-01-08 06:00'"
-
-test "a recording that stops early is dead air until it should have ended" with scenarios {
-  with_tool(() => {
-    expect check_until(encode(music(1000)), two_to_six) == CommandResult {
-      exit_code: 1,
-      stdout: """
-        Checked 2027-01-08 02:00:00 to 2027-01-08 02:00:10 (1000 samples at 100 Hz).
-
-        1 incident:
-        #  Time                 Length       Probable kind            Show                      Samples
-        1  2027-01-08 02:00:10  3:59:50.000  dead air (not recorded)  Slow Hours / Dawn Chorus  1000-1440000
-
-        """,
-    }
-  })
-}
-
-const ten_seconds = "--start '2027-01-08 02:00' -u '2027-01-08 02:00:10'"
-
-test "it has to be five seconds short" with scenarios {
-  with_tool(() => {
-    short = check_until(encode(music(500)), ten_seconds)
-    expect short.exit_code == 1
-      and short.stdout.lines()[4..]
-        == ["1  2027-01-08 02:00:05  0:00:05.000  dead air (not recorded)  Slow Hours  500-1000"]
-
-    expect check_until(encode(music(501)), ten_seconds) == CommandResult {
-      stdout: """
-        Checked 2027-01-08 02:00:00 to 2027-01-08 02:00:05 (501 samples at 100 Hz).
-
-        No incidents.
-
-        """,
-    }
-  })
-}
-
-test "a recording that runs past --until is checked whole" with scenarios {
-  night = encode(music(600) + silence(600) + music(200))
-  with_tool(() => {
-    outcome = check_until(night, "--start '2027-01-08 02:00' --until '2027-01-08 02:00:03'")
-    expect outcome == check_until(night, "--start '2027-01-08 02:00'")
-    expect outcome.exit_code == 1
-      and outcome.stdout.lines()[4..]
-        == ["1  2027-01-08 02:00:06  0:00:06.000  dead air       Slow Hours  600-1200"]
-  })
-}
-
-test "missing time has the shows of both files, and joins no dead air that was heard"
-    with scenarios {
-  week = """
-    days,start,end,kind,title
-    Mon-Fri,22:00,02:00,show,Night Owls
-    daily,02:00,06:00,show,Dawn Chorus
-    daily,06:00,09:00,show,Breakfast
-    """
-  with_tool(() => {
-    scenarios.write_file("week.csv", week)
-    outcome = check_until(
-      encode(music(300) + silence(750)),
-      "--weekly week.csv --start '2027-01-08 01:00' --until '2027-01-08 06:30'",
-      "2027-01-08 03:00,2027-01-08 04:00,show,Meteor Watch",
-    )
-    expect outcome.exit_code == 1
-      and outcome.stdout.lines() == [
-        "Checked 2027-01-08 01:00:00 to 2027-01-08 01:00:10 (1050 samples at 100 Hz).",
-        "",
-        "2 incidents:",
-        "#  Time                 Length       Probable kind            Show                                                               Samples",
-        "1  2027-01-08 01:00:03  0:00:07.500  dead air                 Night Owls                                                         300-1050",
-        "2  2027-01-08 01:00:10  5:29:49.500  dead air (not recorded)  Night Owls / Dawn Chorus / Meteor Watch / Dawn Chorus / Breakfast  1050-1980000",
-      ]
-  })
-}
-
-test "the recurring groups and their show changes describe the recording alone" with scenarios {
-  rows = """
-    2027-01-07 22:00,2027-01-08 00:00,show,Night Owls
-    2027-01-08 00:00,2027-01-08 00:02:05,show,News
-    2027-01-08 00:02:05,2027-01-08 03:00,show,Slow Hours
-    2027-01-08 03:00,2027-01-08 06:00,show,Dawn Chorus
-    """
-  night = encode(music(500) + silence(600) + music(11_900) + silence(600) + music(400))
-  with_tool(() => {
-    outcome = check_until(night, "--start '2027-01-07 23:59:55' --until '2027-01-08 06:00'", rows)
-    expect outcome == CommandResult {
-      exit_code: 1,
-      stdout: """
-        Checked 2027-01-07 23:59:55 to 2027-01-08 00:02:15 (14000 samples at 100 Hz).
-
-        3 incidents:
-        #  Time                 Length       Probable kind            Show                      Samples
-        1  2027-01-08 00:00:00  0:00:06.000  dead air                 News                      500-1100
-        2  2027-01-08 00:02:05  0:00:06.000  dead air                 Slow Hours                13000-13600
-        3  2027-01-08 00:02:15  5:57:45.000  dead air (not recorded)  Slow Hours / Dawn Chorus  14000-2160500
-
-        Recurring dead air, at 2 of 2 show changes:
-          2027-01-08 00:00:00  Night Owls -> News  #1
-          2027-01-08 00:02:05  News -> Slow Hours  #2
-
-        """,
-    }
-  })
-}
-
-test "silence that either file declares isn't dead air, even if it wasn't recorded" with scenarios {
-  rows = "{four_shows}\n2027-01-08 02:30,2027-01-08 03:00,silence,Transmitter check"
-  with_tool(() => {
-    scenarios.write_file("week.csv", "days,start,end,kind,title\nFri,05:00,07:00,silence,")
-    outcome = check_until(encode(music(1000)), "{two_to_six} -w week.csv", rows)
-    expect outcome.exit_code == 1
-      and outcome.stdout.lines()[4..] == [
-        "1  2027-01-08 02:00:10  0:29:50.000  dead air (not recorded)  Slow Hours   1000-180000",
-        "2  2027-01-08 03:00:00  2:00:00.000  dead air (not recorded)  Dawn Chorus  360000-1080000",
-      ]
-
-    off_air = "2027-01-08 02:00:10,2027-01-08 06:00,silence,"
-    excused = check_until(encode(music(1000)), two_to_six, off_air)
-    expect excused.exit_code == 0 and excused.stdout.lines()[2..] == ["No incidents."]
-  })
-}
-
-test "with --until, an empty recording is refused, and a cut sample is flagged" with scenarios {
-  with_tool(() => {
-    expect check_until(each("", "123"), ten_seconds) == refused("the recording is empty")
-
-    cut = check_until(encode(music(500)) + [1, 2, 3], ten_seconds)
-    expect cut.exit_code == 2 and cut.stderr.contains("ends in the middle of a sample")
-    expect cut.stdout == check_until(encode(music(500)), ten_seconds).stdout
-  })
-}
-
-test "a bad --until is refused before the recording is opened" with scenarios {
-  (until, problem) = each(
-    ("06:00", "isn't a date and time such as 2027-01-07 22:00"),
-    ("", "isn't a date and time such as 2027-01-07 22:00"),
-    ("2027-01-08 06:00:00.5", "isn't a whole second"),
-    ("2027-01-08 02:00", "isn't after the start"),
-    ("0001-01-01", "isn't after the start"),
-    ("2027-02-08 02:00:01", "is more than 744 hours after the start"),
-    ("9999-12-31", "is more than 744 hours after the start"),
-  )
-  with_tool(() => {
-    expect run_command("missing.raw plan.csv -s '2027-01-08 02:00' -u '{until}' -r 384000")
-      == refused("--until {problem}")
-  })
-}
-
-fn check_in_new_york(start: Str, until: Str) -> CommandResult {
-  run_command("TZ=EST5EDT,M3.2.0,M11.1.0 good.raw plan.csv -s '{start}' -u '{until}' -r 1000")
-}
-
-test "--until is read as --start is, and counts the hours that pass as the clocks change"
-    with scenarios {
-  with_tool(() => {
-    expect check_in_new_york("2027-03-14", "2027-03-14 02:30")
-      == refused("--until never comes, as the clocks go forward")
-    expect check_in_new_york("2027-11-07", "2027-11-07 01:30") == refused(
-      "--until comes twice, as the clocks go back: add its UTC offset, as in 01:30-04:00"
-    )
-    expect check_in_new_york("2027-11-07 01:45-04:00", "2027-11-07 01:15-05:00").stdout.lines()[4..]
-      == [
-        "1  2027-11-07 01:45:03-04:00  0:29:57.000  dead air (not recorded)  (no show)  3000-1800000",
-      ]
-
-    expect check_in_new_york("2027-11-01", "2027-12-02")
-      == refused("--until is more than 744 hours after the start")
-    expect check_in_new_york("2027-03-01", "2027-04-01 01:00").stdout.lines()[4..] == [
-      "1  2027-03-01 00:00:03  743:59:57.000  dead air (not recorded)  (no show)  3000-2678400000",
-    ]
   })
 }
 
