@@ -124,6 +124,7 @@ fn mp3_capture(frames: Size) -> List<u8> {
 test "WAV, M4A and MP3 with or without a tag are refused" {
   (recording, format) = each(
     (concat(["RIFF1234WAVE"]), "WAV"),
+    (concat(["RIFF1234WAVEfmt ", encode(music(300))]), "WAV"),
     (concat(["\u{0}\u{0}\u{0} ftypM4A ", encode(music(200))]), "M4A"),
     (concat(["ID3\u{4}1234"]), "MP3"),
     (mp3_capture(4), "MP3"),
