@@ -1,8 +1,9 @@
 // Finds the time that's missing from a recording which stops early.
 import ./pcm { Rate }
-import ./quiet
 import ./schedule { Schedule, Show }
 import ./spans { Span, is_clear_of, lies_within }
+import ./symptoms
+import ./undeclared
 
 // Dead air that wasn't recorded. Its positions count on from the recording's.
 pub data Gap { span: Span, shows: List<Show> }
@@ -56,7 +57,7 @@ pub fn find(length: Size, until: Int, plan: Schedule, rate: Rate) -> List<Gap> {
 
   if until <= length { return [] }
 
-  Span { start: length, end: until }.without(plan.silences)
-    .filter(span => span.length() >= quiet.dead_air_seconds * rate)
+  missing = Span { start: length, end: until }
+  undeclared.parts(missing, plan.silences, symptoms.min_dead_air_seconds * rate)
     .map(span => Gap { span, shows: plan.shows_during(span) })
 }

@@ -1,8 +1,8 @@
 // Joins nearby symptoms into incidents, leaving out the silence and tone that are declared.
 import ./pcm { Rate }
-import ./quiet
 import ./spans { Span, includes, is_clear_of, lies_within }
 import ./symptoms { Kind, Symptom }
+import ./undeclared
 
 // Symptoms that are no further apart than this are one incident.
 const join_seconds = 5
@@ -190,7 +190,7 @@ pub fn find(heard: [Symptom], silences: [Span], rate: Rate) -> List<Incident> {
   claim are_apart(result, silences, 5 * rate)
   claim every incident in result { is_unbroken(incident, 5 * rate) }
 
-  faults = without_declared(heard, silences, quiet.dead_air_seconds * rate)
+  faults = without_declared(heard, silences, symptoms.min_dead_air_seconds * rate)
   join(faults.sorted_by(symptom => symptom.span.start), silences, join_seconds * rate)
 }
 
@@ -209,7 +209,7 @@ fn without_declared(heard: [Symptom], silences: [Span], min_length: Int) -> List
     invariant adds_no_dead_air(heard[..at], faults, min_length)
 
     if symptom.kind == :dead_air {
-      faults.append(undeclared_parts(symptom.span, silences, min_length))
+      faults.append(dead_air_left_of(symptom.span, silences, min_length))
     } else {
       faults.push(symptom)
     }
@@ -218,7 +218,8 @@ fn without_declared(heard: [Symptom], silences: [Span], min_length: Int) -> List
   faults
 }
 
-fn undeclared_parts(dead_air: Span, silences: [Span], min_length: Int) -> List<Symptom> {
+// A symptom for each part that's left, which remembers the whole if there are several.
+fn dead_air_left_of(dead_air: Span, silences: [Span], min_length: Int) -> List<Symptom> {
   claim every part in result { part.kind == :dead_air and is_clear_of(part.span, silences) }
   claim every part in result {
     lies_within(part.span, part.extent())
@@ -243,7 +244,7 @@ fn undeclared_parts(dead_air: Span, silences: [Span], min_length: Int) -> List<S
   claim every part in result { part.extent() == result[0].extent() }
   claim every at, part in result { part.is_first_part() == (at == 0) }
 
-  parts = dead_air.without(silences).filter(span => span.length() >= min_length)
+  parts = undeclared.parts(dead_air, silences, min_length)
   whole = if parts.size > 1 { spans.hull_of(parts) } else { none }
   parts.map(span => Symptom { kind: :dead_air, span, whole })
 }

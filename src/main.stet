@@ -7,6 +7,7 @@ import ./changeovers
 import ./gaps { Gap }
 import ./grid { Grid }
 import ./incidents
+import ./passages
 import ./pcm
 import ./report
 import ./scanner { Findings, Scanner }
@@ -181,33 +182,36 @@ fn scan(path: Path?, rate: pcm.Rate) -> Findings {
 
 fn run(options: Options) -> u8 {
   // The report is of the scan's own findings, at the rate that was asked for.
-  claim before report.write(findings, found, _, plan, clock) {
+  claim before report.write(length, found, _, quiet_passages, plan, clock) {
     clock.rate == options.rate
       and clock.is_at(options.start, 0)
-      and (any scan(path, rate) returned heard {
-        path == options.recording.path() and rate == options.rate and heard == findings
-      })
-      and found == incidents.find(
-        incidents.without_tones(findings.symptoms, plan.tones),
-        plan.silences,
-        options.rate,
-      )
+      and any scan(path, rate) returned heard {
+        path == options.recording.path()
+          and rate == options.rate
+          and length == heard.length
+          and found == incidents.find(
+            incidents.without_tones(heard.symptoms, plan.tones),
+            plan.silences,
+            rate,
+          )
+          and quiet_passages == passages.without_declared(heard.quiet_passages, plan.silences, rate)
+      }
   }
 
   // Its plan is made from the two files, and it calls none of that plan's silences dead air.
-  claim before report.write(findings, found, _, plan, clock) {
+  claim before report.write(length, found, _, _, plan, clock) {
     (any read_schedule(schedule_file, read_by) returned dated {
       any read_grid(grid_file) returned weekly {
         identical(schedule_file, options.schedule)
           and identical(grid_file, options.weekly)
           and identical(read_by, clock)
-          and plan == plan_for(weekly, dated, findings.length, clock)
+          and plan == plan_for(weekly, dated, length, clock)
       }
     }) and every incident in found { incidents.respects(incident, plan.silences) }
   }
 
   // Its missing time is from the end of that scan to `--until`, by the same two files.
-  claim before report.write(findings, _, missing, _, clock) {
+  claim before report.write(length, _, missing, _, _, clock) {
     any read_schedule(schedule_file, read_by) returned dated {
       any read_grid(grid_file) returned weekly {
         any read_until(time, timed_by) returned until {
@@ -216,19 +220,19 @@ fn run(options: Options) -> u8 {
             and time == options.until
             and identical(read_by, clock)
             and identical(timed_by, clock)
-            and missing == missing_time(weekly, dated, findings.length, until, clock)
+            and missing == missing_time(weekly, dated, length, until, clock)
         }
       }
     }
   }
 
   // No sample that was recorded is called "not recorded".
-  claim before report.write(findings, _, missing, _, _) {
-    every gap in missing { gap.span.start >= findings.length }
+  claim before report.write(length, _, missing, _, _, _) {
+    every gap in missing { gap.span.start >= length }
   }
 
   // Two shows are never on at once.
-  claim before report.write(_, _, _, plan, _) { schedule.are_in_order(plan.shows) }
+  claim before report.write(_, _, _, _, plan, _) { schedule.are_in_order(plan.shows) }
 
   // Nothing is printed but that report.
   claim before io.write_stdout(printed) {
@@ -250,7 +254,10 @@ fn run(options: Options) -> u8 {
   faults = incidents.without_tones(findings.symptoms, plan.tones)
   found = incidents.find(faults, plan.silences, options.rate)
   missing = missing_time(weekly, dated, findings.length, until, clock)
-  io.write_stdout(report.write(findings, found, missing, plan, clock)) catch e {
+  quiet_passages = passages.without_declared(findings.quiet_passages, plan.silences, options.rate)
+  io.write_stdout(
+    report.write(findings.length, found, missing, quiet_passages, plan, clock)
+  ) catch e {
     fail Failure { exit_code: output_lost, message: "the report is incomplete: {e}" }
   }
 

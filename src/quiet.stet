@@ -2,12 +2,11 @@
 // a lost input leaves nothing, or a hiss or a hum that holds steady, or keeps dropping out.
 import ./meter
 import ./notes
+import ./passages
 import ./pcm { Frame, Rate }
 import ./spans { Span, are_separate, includes, is_covered, lies_within }
+import ./symptoms
 import ./texture { Texture }
-
-pub const dead_air_seconds = 5
-pub const passage_seconds = 10
 
 const faint = meter.power_at(-50.0)
 const quiet = meter.power_at(-40.0)
@@ -48,7 +47,7 @@ type Rule { ceiling: F64, seconds: Int }
 
 // A louder sound is likelier to be a held note, so it has to last longer.
 const rules: List<Rule> = [
-  Rule { ceiling: faint, seconds: dead_air_seconds },
+  Rule { ceiling: faint, seconds: symptoms.min_dead_air_seconds },
   Rule { ceiling: quiet, seconds: 30 },
 ]
 
@@ -62,7 +61,7 @@ const hole_windows = 2 * pcm.windows_per_second
 const max_gap_windows = 2 * pcm.windows_per_second
 const dropout_run_windows = 30 * pcm.windows_per_second
 
-const edge_windows = dead_air_seconds * pcm.windows_per_second
+const edge_windows = symptoms.min_dead_air_seconds * pcm.windows_per_second
 
 // Each end has to be steady by itself, or a long stretch's strays could all be the talk beside it.
 fn Rule.is_met_by(self, sounds: [Sound]) -> Bool {
@@ -267,14 +266,14 @@ pub fn Levels.stretches(self) -> Stretches {
 
   is_lost = @lost_windows()
   is_quiet = List.filled_by(@sounds.size, at => not is_lost[at] and @sounds[at].power < quiet)
-  min_length = passage_seconds * pcm.windows_per_second * @window
-  passages = @spans_of(is_quiet)
+  min_length = passages.min_seconds * pcm.windows_per_second * @window
+  soft = @spans_of(is_quiet)
   prove every span: Span {
     if @is_passage(span) {
-      any passage in passages { lies_within(span, passage) }
+      any passage in soft { lies_within(span, passage) }
     }
   } by {
-    spans.lies_in_one(span, passages)
+    spans.lies_in_one(span, soft)
   }
 
   lost = @spans_of(is_lost)
@@ -300,7 +299,7 @@ pub fn Levels.stretches(self) -> Stretches {
     prove is_in_steady(@sounds, position / @window, 300, moderate)
   }
 
-  Stretches { lost, quiet: passages.filter(span => span.length() >= min_length) }
+  Stretches { lost, quiet: soft.filter(span => span.length() >= min_length) }
 }
 
 // The samples of the windows whose flags are set.
@@ -391,7 +390,7 @@ spec fn Levels.is_long_run(self, windows: Span, flags: [Bool], min_length: Int) 
 }
 
 fn Rule.mark(self, sounds: [Sound], edit is_lost: [Bool]) {
-  require is_lost.size == sounds.size and @seconds >= dead_air_seconds
+  require is_lost.size == sounds.size and @seconds >= symptoms.min_dead_air_seconds
   claim every at in 0..sounds.size {
     is_lost[at] == ((old is_lost)[at] or is_in_steady(sounds, at, 10 * @seconds, @ceiling))
   }

@@ -3,39 +3,36 @@ import unicode
 import ./changeovers { Group, Recording }
 import ./gaps { Gap }
 import ./incidents { Incident }
-import ./quiet
-import ./scanner { Findings }
 import ./schedule { Schedule, Show }
 import ./spans { Span }
 import ./symptoms { Symptom }
 import ./timeline { Timeline }
 
+// `length` is the recording's, in samples.
 pub fn write(
-  findings: Findings,
+  length: Size,
   found: [Incident],
   missing: [Gap],
+  passages: [Span],
   plan: Schedule,
   clock: Timeline,
 ) -> Text {
   // The groups and their show changes are of the recording alone, whatever is missing after it.
   claim before changeovers.recurring(grouped, show_changes, checked) {
     grouped == found
-      and show_changes == changeovers.positions(plan.shows, findings.length, clock.rate)
-      and checked == Recording { length: findings.length, rate: clock.rate }
+      and show_changes == changeovers.positions(plan.shows, length, clock.rate)
+      and checked == Recording { length, rate: clock.rate }
   }
 
-  var sections: List<Text> = [heading(findings.length, clock)]
+  var sections: List<Text> = [heading(length, clock)]
   sections.push(incident_table(found, missing, plan, clock))
 
-  changes = changeovers.positions(plan.shows, findings.length, clock.rate)
-  recording = Recording { length: findings.length, rate: clock.rate }
+  changes = changeovers.positions(plan.shows, length, clock.rate)
+  recording = Recording { length, rate: clock.rate }
   for group in changeovers.recurring(found, changes, recording) {
     sections.push(group_table(group, changes.size, plan, clock))
   }
 
-  passages = findings.quiet_passages
-    .flat_map(passage => passage.without(plan.silences))
-    .filter(passage => passage.length() >= quiet.passage_seconds * clock.rate)
   if not passages.is_empty() { sections.push(passage_table(passages, plan, clock)) }
 
   sections.join("\n")

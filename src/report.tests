@@ -1,4 +1,5 @@
 import zone
+import ./passages
 
 fn report_of(
   heard: [Symptom],
@@ -8,8 +9,7 @@ fn report_of(
 ) -> Text {
   clock = Timeline("2027-01-07 23:00", zone.Zone.new_utc(), 1000) catch _ { panic("that's a time") }
   plan = Schedule { shows: [Show { title, span: Span { start: 0, end: show_end } }], silences: [] }
-  findings = Findings { length: 280_000, stray_bytes: 0, symptoms: heard, quiet_passages: [] }
-  write(findings, incidents.find(heard, [], 1000), missing, plan, clock)
+  write(280_000, incidents.find(heard, [], 1000), missing, [], plan, clock)
 }
 
 fn clipping(start: Int) -> Symptom {
@@ -96,9 +96,8 @@ test "only the undeclared part of a quiet passage is listed, if it's long enough
     silences: [Span { start: 2000, end: 4000 }, Span { start: 5999, end: 7000 }],
   }
 
-  passages = [Span { start: 0, end: 9100 }]
-  findings = Findings { length: 9100, stray_bytes: 0, symptoms: [], quiet_passages: passages }
-  expect write(findings, [], [], plan, clock).lines()[4..] == [
+  listed = passages.without_declared([Span { start: 0, end: 9100 }], plan.silences, clock.rate)
+  expect write(9100, [], [], listed, plan, clock).lines()[4..] == [
     "Quiet, but probably not a fault:",
     "  2027-01-07 23:00:00  0:00:10.000  quiet passage  Owls       0-2000",
     "  2027-01-07 23:00:35  0:00:10.500  quiet passage  (no show)  7000-9100",

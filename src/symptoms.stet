@@ -1,6 +1,9 @@
 // What the scanner can hear going wrong.
 import ./spans { Span }
 
+// A shorter silence is a pause, whether it was heard or is missing from the recording.
+pub const min_dead_air_seconds = 5
+
 // The most serious kind comes first.
 pub table Kind | label: Str {
   stuck        | "stuck buffer"
