@@ -1,7 +1,7 @@
+import ./shorthand { span }
+
 // Positions here are in hundredths of a second.
 const rate = 100
-
-fn span(start: Int, end: Int) -> Span { Span { start, end } }
 
 fn missing(length: Size, until: Int, silences: [Span] = []) -> List<Span> {
   find(length, until, Schedule { shows: [], silences }, rate).map(gap => gap.span)

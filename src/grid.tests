@@ -1,8 +1,7 @@
 import zone { Zone }
+import ./shorthand { span }
 
 fn read(rows: Str) -> Grid { parse("days,start,end,kind,title\n{rows}") }
-
-fn span(start: Int, end: Int) -> Span { Span { start, end } }
 
 test "it reads a spreadsheet's rows, in any order" {
   grid = parse("""

@@ -1,8 +1,7 @@
+import ./shorthand { span, symptom }
+
 // Positions here are in hundredths of a second.
 const rate = 100
-
-fn span(start: Int, end: Int) -> Span { Span { start, end } }
-fn symptom(kind: Kind, start: Int, end: Int) -> Symptom { Symptom { kind, span: span(start, end) } }
 
 fn outline(heard: [Symptom], silences: [Span] = []) -> List<(Kind, Int, Int)> {
   find(heard, silences, rate)

@@ -1,3 +1,4 @@
+import ./shorthand { symptom }
 import ./sounds { hiss, inverted, looped, music, silence }
 import ./symptoms { Kind }
 
@@ -10,10 +11,6 @@ fn scan(sound: [Frame], rate: Rate = sounds.rate) -> Findings {
 // The symptoms of a sound that has two seconds of music on each side.
 fn symptoms_amid_music(sound: [Frame]) -> List<Symptom> {
   scan(music(2000, seed: 8) + sound + music(2000, seed: 9)).symptoms
-}
-
-fn symptom(kind: Kind, start: Int, end: Int) -> Symptom {
-  Symptom { kind, span: Span { start, end } }
 }
 
 test "wide stereo and plain mono are both healthy" {

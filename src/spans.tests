@@ -1,4 +1,4 @@
-fn span(start: Int, end: Int) -> Span { Span { start, end } }
+import ./shorthand { span }
 
 fn bursts_of(marks: [Span]) -> List<Span> {
   var bursts = Bursts(max_gap: 10, min_marked: 4)
