@@ -1,14 +1,11 @@
-import math { tau }
 import ./meter
-import ./sounds
+import ./sounds { left_only, sampled, sine }
 
 // A window of tones that sound together. Each has its hertz and its peak.
 fn window_of(parts: [(F64, F64)], size: Size = 800) -> List<Frame> {
-  List.filled_by(size, at => {
-    time = F64(at) / F64(10 * size)
-    wave = math.sum_of(parts, ((hertz, peak)) => peak * (tau * hertz * time).sin())
-    Frame { left: i16(wave.round().to_int() else panic("that's a soft sound")), right: 0 }
-  })
+  sampled(size, 10 * size, time => {
+    math.sum_of(parts, ((hertz, peak)) => peak * sine(hertz, time))
+  }, left_only)
 }
 
 fn heard_in(window: [Frame]) -> Tone? {
@@ -67,7 +64,7 @@ test "a pitch that glides makes no step, however slowly or quickly" {
   expect steps_in(List.filled_by(40, at => window_of([(50.0 * ratio.powi(at), 1000.0)]))) == []
 }
 
-test "nor does a tone that swells above one that goes on, or that fades below it" {
+test "a tone makes no step as it swells above one that goes on, or fades below it" {
   under = List.filled(5, window_of([(50.0, 1000.0)]))
   over = List.filled(5, window_of([(50.0, 1000.0), (100.0, 2000.0)]))
   expect steps_in(under + over + under) == []

@@ -1,14 +1,17 @@
 import math { tau }
 import random
 import ./pcm { Frame }
-import ./sounds { hiss, looped, music, shaped_noise, silence }
+import ./sounds { hiss, looped, mixed, music, sampled, shaped_noise, silence, sine }
+
+fn stretches_in(sound: [Frame], rate: Rate = sounds.rate) -> Stretches {
+  var levels = Levels(rate)
+  for window in sound.chunks(pcm.window_size(rate)) { levels.add(window, meter.measure(window)) }
+  levels.stretches()
+}
 
 // The stretches of a sound that has a second of music on each side.
 fn amid_music(sound: [Frame], level: F64 = -20.0) -> Stretches {
-  var levels = Levels(sounds.rate)
-  whole = music(1000, level) + sound + music(1000, level)
-  for window in whole.chunks(100) { levels.add(window, meter.measure(window)) }
-  levels.stretches()
+  stretches_in(music(1000, level) + sound + music(1000, level))
 }
 
 fn only_lost(start: Int, end: Int) -> Stretches {
@@ -95,12 +98,7 @@ test "a drone takes in no more than 0.4 s of music that's about as loud" {
 test "two minutes are two minutes at any rate, though the last window is short" {
   rate = each(100, 105, 1000, 11_025)
   (length, count) = each((120 * rate, 1), (120 * rate - 1, 0))
-  var levels = Levels(rate)
-  for window in square_wave(length, 1000).chunks(pcm.window_size(rate)) {
-    levels.add(window, meter.measure(window))
-  }
-
-  expect levels.stretches().lost.size == count
+  expect stretches_in(square_wave(length, 1000), rate).lost.size == count
 }
 
 test "minutes of music at a drone's level are neither" {
@@ -212,9 +210,7 @@ test "a last window that's cut short completes no hole and no run, but may end o
     (2000, 30_001, 30_001),
   )
   night = silence(2000) + music(pause) + looped(silence(2000) + music(2000), 26_000) + silence(200)
-  var levels = Levels(sounds.rate)
-  for window in night[..length].chunks(100) { levels.add(window, meter.measure(window)) }
-  expect levels.stretches().lost.sum(span => span.length()) == lost
+  expect stretches_in(night[..length]).lost.sum(span => span.length()) == lost
 }
 
 test "an input that's lost during a quiet passage is told apart from it" {
@@ -235,27 +231,19 @@ test "hum that wavers around -40 dBFS is a lost input, and not a quiet passage" 
   expect amid_music(hum) == only_lost(1000, 31_000)
 }
 
-// The tests below need a real rate, since they're about pitch.
+// Pitch needs a higher rate than that of the other made-up sound.
 const real_rate = 16_000
 
 // The wave that `voice` gives for each time, over a little hiss.
 fn stretches_of(voice: fn(F64) -> F64, seconds: Size = 12, rate: Rate = real_rate) -> Stretches {
-  var whole = hiss(seconds * rate, -72.0), levels = Levels(rate)
-  for at in 0..whole.size {
-    sample = i16(voice(F64(at) / F64(rate)).to_int() else panic("that's a soft sound"))
-    whole[at].left += sample
-    whole[at].right += sample
-  }
-
-  for window in whole.chunks(pcm.window_size(rate)) { levels.add(window, meter.measure(window)) }
-  levels.stretches()
+  stretches_in(mixed(hiss(seconds * rate, -72.0), sampled(seconds * rate, rate, voice)), rate)
 }
 
 test "soft notes at an even level are a quiet passage" {
   pitches = [262.0, 392.0, 330.0, 523.0, 440.0, 349.0, 294.0]
   expect stretches_of(time => {
     note = (time * 3.0).to_int() else panic("that's a small number")
-    80.0 * (tau * pitches[note % pitches.size] * time).sin()
+    80.0 * sine(pitches[note % pitches.size], time)
   }) == only_quiet(0, 12 * real_rate)
 }
 
@@ -283,8 +271,6 @@ type NoteLength = Int where 400 <= it <= 1200  // in ms
 type Backing = chord | low_chord | hiss
 type TuneRate = Int where 2000 <= it <= 4000
 
-fn tone(hertz: F64, time: F64) -> F64 { (tau * hertz * time).sin() }
-
 test "no tune is dead air, whatever its key and pace, and whatever is held behind it" (
   lowest: LowestNote,
   ms: NoteLength,
@@ -307,7 +293,7 @@ test "no tune is dead air, whatever its key and pace, and whatever is held behin
       :hiss => hiss_level * rng.normal()
     }
 
-    30.0 * (3.0 * tone(pitches[note % 8], time) + behind)
+    30.0 * (3.0 * sine(pitches[note % 8], time) + behind)
   }, rate: rate)
 
   expect found == only_quiet(0, 12 * rate)
@@ -317,7 +303,7 @@ test "nor is a tune that's far above the midrange" {
   pitches = [3729.3, 3951.1, 4186.0, 3951.1]
   expect stretches_of(time => {
     note = (time * 2.0).to_int() else panic("that's a small number")
-    30.0 * (3.0 * tone(pitches[note % 4], time) + sounds.chord([440.0, 554.4, 659.3], 1, time))
+    30.0 * (3.0 * sine(pitches[note % 4], time) + sounds.chord([440.0, 554.4, 659.3], 1, time))
   }) == only_quiet(0, 12 * real_rate)
 }
 
@@ -329,13 +315,13 @@ test "hum is no tune, though its loudest pitch keeps changing" {
   found = stretches_of(time => {
     drift = 0.98 * drift + 0.14 * rng.normal()
     hum = match kind {
-      :even_parts => tone(50.0, time) + tone(100.01, time)
-      :swelling_parts => tone(50.0, time) * (1.0 + 0.35 * tone(0.4, time))
-        + tone(100.0, time) * (1.0 - 0.35 * tone(0.4, time))
-      :beating_parts => tone(50.0, time) + 0.9 * (tone(100.0, time) + tone(100.7, time))
-      :drifting => tone(50.0, time + 0.04 * tone(0.2, time))
-      :with_rumble => tone(50.02, time) + drift
-      :with_beeps => tone(if tone(0.125, time) > 0.98 { 120.0 } else { 60.0 }, time)
+      :even_parts => sine(50.0, time) + sine(100.01, time)
+      :swelling_parts => sine(50.0, time) * (1.0 + 0.35 * sine(0.4, time))
+        + sine(100.0, time) * (1.0 - 0.35 * sine(0.4, time))
+      :beating_parts => sine(50.0, time) + 0.9 * (sine(100.0, time) + sine(100.7, time))
+      :drifting => sine(50.0, time + 0.04 * sine(0.2, time))
+      :with_rumble => sine(50.02, time) + drift
+      :with_beeps => sine(if sine(0.125, time) > 0.98 { 120.0 } else { 60.0 }, time)
     }
 
     40.0 * (hum + 0.6 * rng.normal())
@@ -347,9 +333,8 @@ test "hum is no tune, though its loudest pitch keeps changing" {
 
 test "mains hum and buzz are a lost input" {
   hertz = each(50.03, 59.96)
-  expect stretches_of(time => 80.0 * (tau * hertz * time).sin()) == only_lost(0, 12 * real_rate)
-  expect stretches_of(time => 300.0 * (tau * hertz * time).sin().powi(200))
-    == only_lost(0, 12 * real_rate)
+  expect stretches_of(time => 80.0 * sine(hertz, time)) == only_lost(0, 12 * real_rate)
+  expect stretches_of(time => 300.0 * sine(hertz, time).powi(200)) == only_lost(0, 12 * real_rate)
 }
 
 test "rumble is a lost input, though its level wanders" {
@@ -377,25 +362,18 @@ test "one chance difference in hiss doesn't move the start of a lost input" {
 }
 
 // Six seconds of a tone at -55 dBFS in one channel, which changes between two pitches.
-fn two_notes(pitches: [F64; 2], rate: Rate, is_on_left: Bool) -> List<Span> {
-  var levels = Levels(rate)
+fn two_notes(pitches: [F64; 2], rate: Rate, gains: (F64, F64)) -> List<Span> {
+  var sound = List<Frame>()
   for at in 0..60 {
-    pitch = pitches[at / 3 % 2]
-    window = List.filled_by(rate / 10, offset => {
-      wave = 80.0 * (tau * pitch * F64(offset) / F64(rate)).sin()
-      sample = i16(wave.to_int() else panic("that's a soft sound"))
-      if is_on_left { Frame { left: sample, right: 0 } } else { Frame { left: 0, right: sample } }
-    })
-
-    levels.add(window, meter.measure(window))
+    sound += sampled(rate / 10, rate, time => 80.0 * sine(pitches[at / 3 % 2], time), gains)
   }
 
-  levels.stretches().lost
+  stretches_in(sound, rate).lost
 }
 
 test "a change of pitch alone shows a live input, in either channel and at the usual rates" {
   rate = each(16_000, 44_100, 48_000, 96_000)
-  is_on_left = each(true, false)
-  expect two_notes([660.0, 784.0], rate, is_on_left) == []
-  expect two_notes([660.0, 660.0], rate, is_on_left) == [Span { start: 0, end: 6 * rate }]
+  gains = each((1.0, 0.0), (0.0, 1.0))
+  expect two_notes([660.0, 784.0], rate, gains) == []
+  expect two_notes([660.0, 660.0], rate, gains) == [Span { start: 0, end: 6 * rate }]
 }

@@ -24,17 +24,34 @@ pub fn hiss(length: Size, level: F64, seed: u64 = 1) -> List<Frame> {
   shaped_noise(length, seed, _ => level)
 }
 
+pub fn sine(hertz: F64, time: F64) -> F64 { (tau * hertz * time).sin() }
+
+// Samples the wave that `voice` gives for each time in seconds. `gains` are the channels' own.
+pub fn sampled(
+  length: Size,
+  sample_rate: Int,
+  voice: fn(F64) -> F64,
+  gains: (F64, F64) = (1.0, 1.0),
+) -> List<Frame> {
+  List.filled_by(length, at => {
+    wave = voice(F64(at) / F64(sample_rate))
+    Frame { left: sample(gains.0 * wave), right: sample(gains.1 * wave) }
+  })
+}
+
+pub const left_only = (1.0, 0.0)
+
+pub fn mixed(first: [Frame], second: [Frame]) -> List<Frame> {
+  List.filled_by(first.size, at => Frame {
+    left: first[at].left + second[at].left,
+    right: first[at].right + second[at].right,
+  })
+}
+
 // Mains hum, a little off 50 Hz. It's over faint hiss, so it never repeats exactly.
 pub fn hum(length: Size, level: F64) -> List<Frame> {
   peak = 32768.0 * F64(2).sqrt() * F64(10).pow(level / 20.0)
-  var sound = hiss(length, level - 40.0)
-  for at in 0..length {
-    wave = sample(peak * (tau * 50.03 * F64(at) / F64(rate)).sin())
-    sound[at].left += wave
-    sound[at].right += wave
-  }
-
-  sound
+  mixed(hiss(length, level - 40.0), sampled(length, rate, time => peak * sine(50.03, time)))
 }
 
 // Swells and fades by 6 dB either way, every two seconds.

@@ -3,14 +3,7 @@ import ./sounds
 
 // A tenth of a second of a tone whose power is 500,000 in each channel that has it.
 fn tone(hertz: F64, rate: Size, left: F64, right: F64) -> List<Frame> {
-  List.filled_by(rate / 10, at => {
-    wave = 1000.0 * (1.0 + tau * hertz * F64(at) / F64(rate)).sin()
-    Frame { left: sample(left * wave), right: sample(right * wave) }
-  })
-}
-
-fn sample(value: F64) -> i16 {
-  i16(value.round().to_int() else panic("that's a soft sound"))
+  sounds.sampled(rate / 10, rate, time => 1000.0 * (1.0 + tau * hertz * time).sin(), (left, right))
 }
 
 fn peak_of(bins: [F64]) -> Size { bins.find_max_by(bin => bin) else panic("there are bins") }

@@ -1,4 +1,4 @@
-import ./sounds
+import ./sounds { left_only, sampled, sine }
 
 test "two textures are alike within 3 dB" {
   first = Texture { power: 100.0, correlations: [0.25; 12] }
@@ -22,11 +22,7 @@ test "their correlations may differ by 0.17 overall, and by more if the sound is
 
 test "the lags are from 1 to 17.5 ms, whatever the rate" {
   rate = each(16_000, 48_000, 192_000)
-  window = List.filled_by(rate / 10, at => {
-    wave = 1000.0 * (math.tau * 700.0 * F64(at) / F64(rate)).sin()
-    Frame { left: i16(wave.to_int() else panic("that's a soft sound")), right: 0 }
-  })
-
+  window = sampled(rate / 10, rate, time => 1000.0 * sine(700.0, time), left_only)
   found = of(window, rate / 10)
   for at in 0..12 {
     seconds = 0.001 + 0.0015 * F64(at)
@@ -39,12 +35,7 @@ test "the lags are from 1 to 17.5 ms, whatever the rate" {
 fn triad(key: Int, degree: Int, harmonics: Int, start: F64) -> Texture {
   scale = [0, 2, 4, 5, 7, 9, 11, 12, 14, 16, 17]
   pitches = [0, 2, 4].map(up => 130.81 * F64(2).pow(F64(key + scale[degree + up]) / 12.0))
-  window = List.filled_by(1600, at => {
-    wave = 40.0 * sounds.chord(pitches, harmonics, start + F64(at) / 16_000.0)
-    sample = i16(wave.to_int() else panic("that's a soft sound"))
-    Frame { left: sample, right: sample }
-  })
-
+  window = sampled(1600, 16_000, time => 40.0 * sounds.chord(pitches, harmonics, start + time))
   of(window, window.size)
 }
 
