@@ -9,7 +9,7 @@ import ./symptoms
 import ./texture { Texture }
 
 const faint = meter.power_at(-50.0)
-const quiet = meter.power_at(-40.0)
+const soft = meter.power_at(-40.0)
 const moderate = meter.power_at(-25.0)
 
 // All sounds below this count as the same, since none of them can be heard.
@@ -42,13 +42,13 @@ fn Sound.is_like(self, other: Sound) -> Bool {
   @is_inaudible_with(other) or (@is_as_loud_as(other) and @texture.is_like(other.texture))
 }
 
-// An input is lost if its sound stays steady for `seconds`, from a start below `ceiling`.
+// Sound is dead air if it stays steady for `seconds`, from a start below `ceiling`.
 type Rule { ceiling: F64, seconds: Int }
 
 // A louder sound is likelier to be a held note, so it has to last longer.
 const rules: List<Rule> = [
   Rule { ceiling: faint, seconds: symptoms.min_dead_air_seconds },
-  Rule { ceiling: quiet, seconds: 30 },
+  Rule { ceiling: soft, seconds: 30 },
 ]
 
 // A station's processing can lift a lost input to an ordinary level. That's a drone: sound that
@@ -97,8 +97,8 @@ pub fn Levels.add(edit self, frames: [Frame], reading: meter.Reading) {
   require 1 <= frames.size <= @window and @length == @sounds.size * @window
 
   power = reading.loudness()
-  may_be_lost = power < moderate * wander_ratio
-  tone = if may_be_lost and power >= inaudible {
+  may_be_dead = power < moderate * wander_ratio
+  tone = if may_be_dead and power >= inaudible {
     notes.clear_tone(frames, reading.left + reading.right)
   } else {
     none
@@ -106,14 +106,14 @@ pub fn Levels.add(edit self, frames: [Frame], reading: meter.Reading) {
 
   @sounds.push(Sound {
     power,
-    texture: if may_be_lost { texture.of(frames, @window) } else { texture.blank() },
+    texture: if may_be_dead { texture.of(frames, @window) } else { texture.blank() },
     is_step: @tracker.add(tone),
   })
 
   @length += frames.size
 }
 
-pub data Stretches { lost: List<Span>, quiet: List<Span> }
+pub data Stretches { dead_air: List<Span>, quiet_passages: List<Span> }
 
 // Whether the `count` windows from `start` begin below `ceiling`, and stay like the first: as a
 // whole, in their first 5 s and in their last.
@@ -141,7 +141,7 @@ spec fn stay_like(first: Sound, sounds: [Sound]) -> Bool {
 // or in a drone, or in a run of dropouts.
 spec fn Levels.is_dead(self, at: Int) -> Bool {
   is_in_steady(@sounds, at, 50, faint)
-    or is_in_steady(@sounds, at, 300, quiet)
+    or is_in_steady(@sounds, at, 300, soft)
     or @is_in_drone(at)
     or @is_in_dropouts(at)
 }
@@ -191,15 +191,15 @@ spec fn is_in_steady(sounds: [Sound], at: Int, count: Int, ceiling: F64) -> Bool
   any start in at + 1 - count..at + 1 { is_steady(sounds, start, count, ceiling) }
 }
 
-spec fn Levels.is_soft(self, at: Int) -> Bool {
-  0 <= at < @sounds.size and @sounds[at].power < quiet and not @is_dead(at)
+spec fn Levels.may_be_passage(self, at: Int) -> Bool {
+  0 <= at < @sounds.size and @sounds[at].power < soft and not @is_dead(at)
 }
 
 spec fn Levels.is_passage(self, span: Span) -> Bool {
   0 <= span.start
     and span.end <= @length
     and span.end - span.start >= 100 * @window
-    and every position in span.start..span.end { @is_soft(position / @window) }
+    and every position in span.start..span.end { @may_be_passage(position / @window) }
 }
 
 // Whether the sound was below `ceiling` at some time in the half minute up to `position`.
@@ -212,42 +212,43 @@ spec fn Levels.has_dipped_below(self, ceiling: F64, position: Int) -> Bool {
 pub fn Levels.stretches(self) -> Stretches {
   // Dead air is just the samples of the steady stretches and the dropouts, each of them once.
   claim every position: Int {
-    is_covered(position, result.lost) == (0 <= position < @length and @is_dead(position / @window))
+    is_covered(position, result.dead_air)
+      == (0 <= position < @length and @is_dead(position / @window))
   }
 
-  claim are_separate(result.lost)
+  claim are_separate(result.dead_air)
 
   // A quiet passage is 10 s or more below -40 dBFS with no dead air in it, and none is left out.
-  claim every passage in result.quiet { @is_passage(passage) }
+  claim every passage in result.quiet_passages { @is_passage(passage) }
   claim every span: Span {
     if @is_passage(span) {
-      any passage in result.quiet { lies_within(span, passage) }
+      any passage in result.quiet_passages { lies_within(span, passage) }
     }
   }
 
   // Nothing is called both.
   claim every position: Int {
-    not (is_covered(position, result.lost) and is_covered(position, result.quiet))
+    not (is_covered(position, result.dead_air) and is_covered(position, result.quiet_passages))
   }
 
   // Five seconds that nobody can hear are dead air, whatever is in them or around them.
   claim every start in 0..@sounds.size - 49 {
     if every sound in @sounds[start..start + 50] { sound.power < inaudible } {
       every position in start * @window..min((start + 50) * @window, @length) {
-        is_covered(position, result.lost)
+        is_covered(position, result.dead_air)
       }
     }
   }
 
   // Sound that has stayed above -25 dBFS for half a minute is never dead air.
   claim every position in 0..@length {
-    if is_covered(position, result.lost) { @has_dipped_below(moderate, position) }
+    if is_covered(position, result.dead_air) { @has_dipped_below(moderate, position) }
   }
 
   // Nor is sound that has stayed above -40 dBFS, unless the dead air lasts 2 minutes.
-  claim every span in result.lost {
+  claim every span in result.dead_air {
     span.end - span.start >= 120 * @rate
-      or every position in span.start..span.end { @has_dipped_below(quiet, position) }
+      or every position in span.start..span.end { @has_dipped_below(soft, position) }
   }
 
   // Inaudible windows are all alike, and have no steps.
@@ -264,32 +265,32 @@ pub fn Levels.stretches(self) -> Stretches {
     }
   }
 
-  is_lost = @lost_windows()
-  is_quiet = List.filled_by(@sounds.size, at => not is_lost[at] and @sounds[at].power < quiet)
+  is_dead = @dead_windows()
+  is_soft = List.filled_by(@sounds.size, at => not is_dead[at] and @sounds[at].power < soft)
   min_length = passages.min_seconds * pcm.windows_per_second * @window
-  soft = @spans_of(is_quiet)
+  candidates = @spans_of(is_soft)
   prove every span: Span {
     if @is_passage(span) {
-      any passage in soft { lies_within(span, passage) }
+      any passage in candidates { lies_within(span, passage) }
     }
   } by {
-    spans.lies_in_one(span, soft)
+    spans.lies_in_one(span, candidates)
   }
 
-  lost = @spans_of(is_lost)
+  dead_air = @spans_of(is_dead)
   prove every windows: Span {
     if @is_drone(windows) {
-      any span in lost {
+      any span in dead_air {
         span.start <= windows.start * @window and min(windows.end * @window, @length) <= span.end
       }
     }
   } by {
-    spans.lies_in_one(@samples_in(windows), lost)
+    spans.lies_in_one(@samples_in(windows), dead_air)
   }
 
   prove every position in 0..@length {
     if @is_dead(position / @window) and not @is_in_drone(position / @window) {
-      @has_dipped_below(quiet, position)
+      @has_dipped_below(soft, position)
     }
   }
 
@@ -299,7 +300,7 @@ pub fn Levels.stretches(self) -> Stretches {
     prove is_in_steady(@sounds, position / @window, 300, moderate)
   }
 
-  Stretches { lost, quiet: soft.filter(span => span.length() >= min_length) }
+  Stretches { dead_air, quiet_passages: candidates.filter(span => span.length() >= min_length) }
 }
 
 // The samples of the windows whose flags are set.
@@ -320,15 +321,15 @@ fn Levels.samples_in(self, windows: Span) -> Span {
 }
 
 // For each window, whether it's part of some stretch that meets a rule, a drone or dropouts.
-fn Levels.lost_windows(self) -> List<Bool> {
+fn Levels.dead_windows(self) -> List<Bool> {
   claim result.size == @sounds.size
   claim every at in 0..@sounds.size { result[at] == @is_dead(at) }
 
   is_drone = @drone_windows()
   is_dropout = @dropout_windows()
-  var is_lost = List.filled_by(@sounds.size, at => is_drone[at] or is_dropout[at])
-  for rule in rules { rule.mark(@sounds, edit is_lost) }
-  is_lost
+  var is_dead = List.filled_by(@sounds.size, at => is_drone[at] or is_dropout[at])
+  for rule in rules { rule.mark(@sounds, edit is_dead) }
+  is_dead
 }
 
 fn Levels.drone_windows(self) -> List<Bool> {
@@ -389,22 +390,22 @@ spec fn Levels.is_long_run(self, windows: Span, flags: [Bool], min_length: Int) 
     and every at in windows.start..windows.end { 0 <= at < flags.size and flags[at] }
 }
 
-fn Rule.mark(self, sounds: [Sound], edit is_lost: [Bool]) {
-  require is_lost.size == sounds.size and @seconds >= symptoms.min_dead_air_seconds
+fn Rule.mark(self, sounds: [Sound], edit is_dead: [Bool]) {
+  require is_dead.size == sounds.size and @seconds >= symptoms.min_dead_air_seconds
   claim every at in 0..sounds.size {
-    is_lost[at] == ((old is_lost)[at] or is_in_steady(sounds, at, 10 * @seconds, @ceiling))
+    is_dead[at] == ((old is_dead)[at] or is_in_steady(sounds, at, 10 * @seconds, @ceiling))
   }
 
   count = @seconds * pcm.windows_per_second
   for start in 0..sounds.size + 1 - count {
     invariant every at in 0..sounds.size {
-      is_lost[at]
-        == ((old is_lost)[at] or any first in at + 1 - count..min(at + 1, start) {
+      is_dead[at]
+        == ((old is_dead)[at] or any first in at + 1 - count..min(at + 1, start) {
           is_steady(sounds, first, count, @ceiling)
         })
     }
 
     prove @is_met_by(sounds[start..start + count]) == is_steady(sounds, start, count, @ceiling)
-    if @is_met_by(sounds[start..start + count]) { is_lost[start..start + count].fill(true) }
+    if @is_met_by(sounds[start..start + count]) { is_dead[start..start + count].fill(true) }
   }
 }

@@ -14,56 +14,59 @@ fn amid_music(sound: [Frame], level: F64 = -20.0) -> Stretches {
   stretches_in(music(1000, level) + sound + music(1000, level))
 }
 
-fn only_lost(start: Int, end: Int) -> Stretches {
-  Stretches { lost: [Span { start, end }], quiet: [] }
+fn only_dead_air(start: Int, end: Int) -> Stretches {
+  Stretches { dead_air: [Span { start, end }], quiet_passages: [] }
 }
 
-fn only_quiet(start: Int, end: Int) -> Stretches {
-  Stretches { lost: [], quiet: [Span { start, end }] }
+fn only_passage(start: Int, end: Int) -> Stretches {
+  Stretches { dead_air: [], quiet_passages: [Span { start, end }] }
 }
 
 fn square_wave(length: Size, peak: i16) -> List<Frame> {
   looped([Frame { left: peak, right: 0 }, Frame { left: -peak, right: 0 }], length)
 }
 
-const nothing = Stretches { lost: [], quiet: [] }
+const nothing = Stretches { dead_air: [], quiet_passages: [] }
 
-test "five seconds of silence are a lost input, and less is a pause" {
-  expect amid_music(silence(5000)) == only_lost(1000, 6000)
+test "five seconds of silence are dead air, and less is a pause" {
+  expect amid_music(silence(5000)) == only_dead_air(1000, 6000)
   expect amid_music(silence(4900)) == nothing
 }
 
 test "a constant offset is silence" {
-  expect amid_music(List.filled(5000, Frame { left: 9000, right: -20 })) == only_lost(1000, 6000)
+  expect amid_music(List.filled(5000, Frame { left: 9000, right: -20 }))
+    == only_dead_air(1000, 6000)
 }
 
-test "hiss is a lost input, and music at the same level is a quiet passage" (seed: u64) {
+test "hiss is dead air, and music at the same level is a quiet passage" (seed: u64) {
   level = each(-62.0, -57.0, -53.0)
-  expect amid_music(music(12_000, level, seed)) == only_quiet(1000, 13_000)
+  expect amid_music(music(12_000, level, seed)) == only_passage(1000, 13_000)
 
   // With about one seed in 1,000, a window at the edge is unlike the rest of the hiss.
   found = amid_music(hiss(12_000, level, seed))
-  expect found.quiet == [] and found.lost.size == 1
-  expect found.lost[0].start is 1000 | 1100 and found.lost[0].end is 12_900 | 13_000
+  expect found.quiet_passages == [] and found.dead_air.size == 1
+  expect found.dead_air[0].start is 1000 | 1100 and found.dead_air[0].end is 12_900 | 13_000
 }
 
 test "louder hiss has to last half a minute" {
-  expect amid_music(hiss(29_900, -45.0)) == only_quiet(1000, 30_900)
-  expect amid_music(hiss(30_000, -45.0)) == only_lost(1000, 31_000)
+  expect amid_music(hiss(29_900, -45.0)) == only_passage(1000, 30_900)
+  expect amid_music(hiss(30_000, -45.0)) == only_dead_air(1000, 31_000)
 }
 
 test "the levels that divide the kinds are -40, -50 and -70 dBFS" {
   // A square wave has exactly the same level in each window.
   expect amid_music(square_wave(30_000, 328)) == nothing
-  expect amid_music(square_wave(30_000, 327)) == only_lost(1000, 31_000)
-  expect amid_music(square_wave(10_000, 104)) == only_quiet(1000, 11_000)
+  expect amid_music(square_wave(30_000, 327)) == only_dead_air(1000, 31_000)
+  expect amid_music(square_wave(10_000, 104)) == only_passage(1000, 11_000)
   expect amid_music(square_wave(9900, 104)) == nothing
-  expect amid_music(square_wave(10_000, 103)) == only_lost(1000, 11_000)
-  expect amid_music(looped(silence(100) + square_wave(100, 11), 10_000)) == only_quiet(1000, 11_000)
-  expect amid_music(looped(silence(100) + square_wave(100, 10), 10_000)) == only_lost(1000, 11_000)
+  expect amid_music(square_wave(10_000, 103)) == only_dead_air(1000, 11_000)
+  expect amid_music(looped(silence(100) + square_wave(100, 11), 10_000))
+    == only_passage(1000, 11_000)
+  expect amid_music(looped(silence(100) + square_wave(100, 10), 10_000))
+    == only_dead_air(1000, 11_000)
 }
 
-test "steady sound at an ordinary level is neither" {
+test "steady sound at an ordinary level is neither dead air nor a quiet passage" {
   expect amid_music(hiss(40_000, -35.0)) == nothing
 }
 
@@ -71,50 +74,50 @@ test "steady sound at an ordinary level is neither" {
 fn amid_loud_music(sound: [Frame]) -> Stretches { amid_music(sound, -12.0) }
 
 test "louder sound has to hold steady for two minutes, from below -25 dBFS" {
-  expect amid_loud_music(square_wave(120_000, 1842)) == only_lost(1000, 121_000)
+  expect amid_loud_music(square_wave(120_000, 1842)) == only_dead_air(1000, 121_000)
   expect amid_loud_music(square_wave(119_900, 1842)) == nothing
   expect amid_loud_music(square_wave(130_000, 1843)) == nothing
 }
 
 test "a drone may change its sound, if each part holds for half a minute and none is missing" {
   (low, high) = (square_wave(60_000, 400), square_wave(60_000, 1600))
-  expect amid_loud_music(low + high) == only_lost(1000, 121_000)
-  expect amid_loud_music(low + silence(30_000) + high[..30_000]) == only_lost(1000, 121_000)
-  expect amid_loud_music(low + silence(29_900) + high) == only_lost(61_000, 90_900)
+  expect amid_loud_music(low + high) == only_dead_air(1000, 121_000)
+  expect amid_loud_music(low + silence(30_000) + high[..30_000]) == only_dead_air(1000, 121_000)
+  expect amid_loud_music(low + silence(29_900) + high) == only_dead_air(61_000, 90_900)
   expect amid_loud_music(low + square_wave(100, 20_000) + high) == nothing
 }
 
 test "a drone may waver above -25 dBFS" {
   drone = looped(square_wave(200, 1800) + square_wave(200, 2000), 120_000)
-  expect amid_loud_music(drone) == only_lost(1000, 121_000)
+  expect amid_loud_music(drone) == only_dead_air(1000, 121_000)
 }
 
 test "a drone takes in no more than 0.4 s of music that's about as loud" {
   found = amid_music(square_wave(120_000, 1600), each(-30.0, -26.0, -20.0))
-  expect found.quiet == [] and found.lost.size == 1
-  expect found.lost[0].start is 600..=1000 and found.lost[0].end is 121_000..=121_400
+  expect found.quiet_passages == [] and found.dead_air.size == 1
+  expect found.dead_air[0].start is 600..=1000 and found.dead_air[0].end is 121_000..=121_400
 }
 
 test "two minutes are two minutes at any rate, though the last window is short" {
   rate = each(100, 105, 1000, 11_025)
   (length, count) = each((120 * rate, 1), (120 * rate - 1, 0))
-  expect stretches_in(square_wave(length, 1000), rate).lost.size == count
+  expect stretches_in(square_wave(length, 1000), rate).dead_air.size == count
 }
 
-test "minutes of music at a drone's level are neither" {
+test "minutes of music at a drone's level are neither dead air nor a quiet passage" {
   expect amid_music(music(130_000, each(-33.0, -28.0, -23.0))) == nothing
 }
 
-test "music too faint to hear is a lost input" {
-  expect amid_music(music(6000, -80.0)) == only_lost(1000, 7000)
+test "music too faint to hear is dead air" {
+  expect amid_music(music(6000, -80.0)) == only_dead_air(1000, 7000)
 }
 
-test "a run-out groove's ticks don't hide a lost input" {
+test "a run-out groove's ticks don't hide dead air" {
   groove = shaped_noise(18_000, 1, at => if at % 1800 == 950 { -10.0 } else { -60.0 })
-  expect amid_music(groove) == only_lost(1000, 19_000)
+  expect amid_music(groove) == only_dead_air(1000, 19_000)
 }
 
-test "slow speech with silent pauses is neither" {
+test "slow speech with silent pauses is neither dead air nor a quiet passage" {
   speech = shaped_noise(21_000, 1, at => if at % 4000 < 1000 { -20.0 } else { -120.0 })
   expect amid_music(speech) == nothing
 }
@@ -151,16 +154,17 @@ test "dead air takes in none of the talk before or after it, but for dropouts" (
 ) {
   floor: i16 = each(0, 30, 200)
   lead = talk(before, floor)
-  expect amid_music(lead + square_wave(30_000, floor) + talk(after, floor).reversed()) == only_lost(
-    1000 + lead.size - length_of_dropouts(before, floor),
-    31_000 + lead.size + length_of_dropouts(after, floor),
-  )
+  expect amid_music(lead + square_wave(30_000, floor) + talk(after, floor).reversed())
+    == only_dead_air(
+      1000 + lead.size - length_of_dropouts(before, floor),
+      31_000 + lead.size + length_of_dropouts(after, floor),
+    )
 }
 
 test "talk between holes joins a long silence, and talk between pauses over faint hum doesn't" {
   (floor, start) = each((0, 1000), (30, 4100))
   lead = talk([Phrase { tenths: 5, pause: 20 }, Phrase { tenths: 5, pause: 1 }], i16(floor))
-  expect amid_music(lead + square_wave(30_000, i16(floor))) == only_lost(start, 34_100)
+  expect amid_music(lead + square_wave(30_000, i16(floor))) == only_dead_air(start, 34_100)
 }
 
 // The dead air among holes like these, in tenths: each long run, and any other hole of 5 s.
@@ -193,30 +197,30 @@ test "any mix of dropouts is dead air just where a plain model says" (seed: u64)
     sound += square_wave(100 * hole, i16(rng.below(11))) + music(100 * gap)
   }
 
-  expect amid_music(sound).lost == plain_dead_air(holes)
+  expect amid_music(sound).dead_air == plain_dead_air(holes)
     .map(tenths => Span { start: 1000 + 100 * tenths.start, end: 1000 + 100 * tenths.end })
 }
 
 test "a hole is below -70 dBFS, and a soft run of them is no quiet passage" {
-  (floor, expected) = each((10, only_lost(1000, 33_000)), (11, only_quiet(1000, 33_000)))
+  (floor, expected) = each((10, only_dead_air(1000, 33_000)), (11, only_passage(1000, 33_000)))
   dropouts = looped(square_wave(2000, i16(floor)) + square_wave(1000, 300), 32_000)
   expect amid_music(dropouts) == expected
 }
 
 test "a last window that's cut short completes no hole and no run, but may end one" {
-  (pause, length, lost) = each(
+  (pause, length, expected) = each(
     (2000, 29_999, 0),  // The last hole is too short.
     (1900, 29_999, 0),  // The run is.
     (2000, 30_001, 30_001),
   )
   night = silence(2000) + music(pause) + looped(silence(2000) + music(2000), 26_000) + silence(200)
-  expect stretches_in(night[..length]).lost.sum(span => span.length()) == lost
+  expect stretches_in(night[..length]).dead_air.sum(span => span.length()) == expected
 }
 
-test "an input that's lost during a quiet passage is told apart from it" {
+test "dead air that follows a quiet passage is told apart from it" {
   expect amid_music(music(12_000, -50.0) + silence(6000)) == Stretches {
-    lost: [Span { start: 13_000, end: 19_000 }],
-    quiet: [Span { start: 1000, end: 13_000 }],
+    dead_air: [Span { start: 13_000, end: 19_000 }],
+    quiet_passages: [Span { start: 1000, end: 13_000 }],
   }
 }
 
@@ -226,9 +230,9 @@ test "a steady sound's level may wander by 10 dB, and no more" {
   expect not Sound { ..first, power: meter.power_at(each(-70.1, -49.9)) }.is_like(first)
 }
 
-test "hum that wavers around -40 dBFS is a lost input, and not a quiet passage" {
+test "hum that wavers around -40 dBFS is dead air, and not a quiet passage" {
   hum = looped(square_wave(200, 320) + square_wave(200, 335), 30_000)
-  expect amid_music(hum) == only_lost(1000, 31_000)
+  expect amid_music(hum) == only_dead_air(1000, 31_000)
 }
 
 // Pitch needs a higher rate than that of the other made-up sound.
@@ -244,7 +248,7 @@ test "soft notes at an even level are a quiet passage" {
   expect stretches_of(time => {
     note = (time * 3.0).to_int() else panic("that's a small number")
     80.0 * sine(pitches[note % pitches.size], time)
-  }) == only_quiet(0, 12 * real_rate)
+  }) == only_passage(0, 12 * real_rate)
 }
 
 test "an organ's soft chords at an even level are a quiet passage" {
@@ -252,13 +256,13 @@ test "an organ's soft chords at an even level are a quiet passage" {
   expect stretches_of(time => {
     second = time.to_int() else panic("that's a small number")
     40.0 * sounds.chord(chords[second % chords.size], 8, time)
-  }) == only_quiet(0, 12 * real_rate)
+  }) == only_passage(0, 12 * real_rate)
 }
 
 test "at a drone's level too, notes that change are told from one that doesn't" {
   peak = each(600.0, 2500.0)  // These are -38 and -25.4 dBFS.
   (pitches, expected) =
-    each(([262.0, 392.0, 330.0], nothing), ([262.0; 3], only_lost(0, 120 * real_rate)))
+    each(([262.0, 392.0, 330.0], nothing), ([262.0; 3], only_dead_air(0, 120 * real_rate)))
   expect stretches_of(time => {
     second = time.to_int() else panic("that's a small number")
     peak * sounds.chord([pitches[second % 3]], 1, time)
@@ -296,15 +300,15 @@ test "no tune is dead air, whatever its key and pace, and whatever is held behin
     30.0 * (3.0 * sine(pitches[note % 8], time) + behind)
   }, rate: rate)
 
-  expect found == only_quiet(0, 12 * rate)
+  expect found == only_passage(0, 12 * rate)
 }
 
-test "nor is a tune that's far above the midrange" {
+test "a tune that's far above the midrange isn't dead air" {
   pitches = [3729.3, 3951.1, 4186.0, 3951.1]
   expect stretches_of(time => {
     note = (time * 2.0).to_int() else panic("that's a small number")
     30.0 * (3.0 * sine(pitches[note % 4], time) + sounds.chord([440.0, 554.4, 659.3], 1, time))
-  }) == only_quiet(0, 12 * real_rate)
+  }) == only_passage(0, 12 * real_rate)
 }
 
 type Hum = even_parts | swelling_parts | beating_parts | drifting | with_rumble | with_beeps
@@ -328,24 +332,27 @@ test "hum is no tune, though its loudest pitch keeps changing" {
   }, seconds: 20, rate: 4000)
 
   // The recording may start or end on a swell, whose few windows are unlike the rest.
-  expect found.quiet == [] and found.lost.size == 1 and found.lost[0].length() >= 19 * 4000
+  expect found.quiet_passages == []
+    and found.dead_air.size == 1
+    and found.dead_air[0].length() >= 19 * 4000
 }
 
-test "mains hum and buzz are a lost input" {
+test "mains hum and buzz are dead air" {
   hertz = each(50.03, 59.96)
-  expect stretches_of(time => 80.0 * sine(hertz, time)) == only_lost(0, 12 * real_rate)
-  expect stretches_of(time => 300.0 * sine(hertz, time).powi(200)) == only_lost(0, 12 * real_rate)
+  expect stretches_of(time => 80.0 * sine(hertz, time)) == only_dead_air(0, 12 * real_rate)
+  expect stretches_of(time => 300.0 * sine(hertz, time).powi(200))
+    == only_dead_air(0, 12 * real_rate)
 }
 
-test "rumble is a lost input, though its level wanders" {
+test "rumble is dead air, though its level wanders" {
   var rng = random.new(each(1, 2, 3)), drift = 0.0
   expect stretches_of(_ => {
     drift = 0.997 * drift + 3.0 * rng.normal()
     drift
-  }) == only_lost(0, 12 * real_rate)
+  }) == only_dead_air(0, 12 * real_rate)
 }
 
-test "filtered noise is a lost input, from a deep rumble to a bright hiss" {
+test "filtered noise is dead air, from a deep rumble to a bright hiss" {
   keep = (-tau * each(30.0, 100.0, 300.0, 3000.0) / F64(real_rate)).exp()
   var rng = random.new(each(1, 2, 3)), once = 0.0, twice = 0.0
   found = stretches_of(_ => {
@@ -354,11 +361,13 @@ test "filtered noise is a lost input, from a deep rumble to a bright hiss" {
     60.0 * twice / (1.0 - keep).sqrt()
   })
 
-  expect found.quiet == [] and found.lost.size == 1 and found.lost[0].length() >= 11 * real_rate
+  expect found.quiet_passages == []
+    and found.dead_air.size == 1
+    and found.dead_air[0].length() >= 11 * real_rate
 }
 
-test "one chance difference in hiss doesn't move the start of a lost input" {
-  expect amid_music(hiss(12_000, -62.0, seed: each(1, 2, 3227))) == only_lost(1000, 13_000)
+test "one chance difference in hiss doesn't move the start of dead air" {
+  expect amid_music(hiss(12_000, -62.0, seed: each(1, 2, 3227))) == only_dead_air(1000, 13_000)
 }
 
 // Six seconds of a tone at -55 dBFS in one channel, which changes between two pitches.
@@ -368,7 +377,7 @@ fn two_notes(pitches: [F64; 2], rate: Rate, gains: (F64, F64)) -> List<Span> {
     sound += sampled(rate / 10, rate, time => 80.0 * sine(pitches[at / 3 % 2], time), gains)
   }
 
-  stretches_in(sound, rate).lost
+  stretches_in(sound, rate).dead_air
 }
 
 test "a change of pitch alone shows a live input, in either channel and at the usual rates" {
