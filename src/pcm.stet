@@ -16,6 +16,8 @@ pub type WindowSize = Int where 1 <= it <= max_window_frames
 
 pub fn window_size(rate: Rate) -> WindowSize { rate.ceil_div(windows_per_second) }
 
+pub fn windows_in(seconds: Size) -> Size { seconds * windows_per_second }
+
 // The signed little-endian number in two bytes.
 spec fn sample_of(low: u8, high: u8) -> Int {
   Int(low) + 256 * (if high < 128 { Int(high) } else { Int(high) - 256 })
