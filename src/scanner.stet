@@ -1,10 +1,11 @@
 // Listens to the recording once, from start to end, and collects what it finds.
 import ./clipping
+import ./levels { Levels }
 import ./meter
 import ./pcm { Frame, Rate }
-import ./levels
 import ./repeats
 import ./spans { Bursts, Span }
+import ./stretches { Stretches }
 import ./symptoms { Symptom }
 
 // A symptom carries on across a pause this long, such as a breath between sentences.
@@ -31,7 +32,7 @@ spec fn are_stuck_in(sound: [Frame], found: [Symptom]) -> Bool {
 // All the detectors, which see the recording only as windows.
 type Listener {
   position: Size = 0,
-  levels: levels.Levels,
+  levels: Levels,
   canceling: Bursts,
   lost_left: Bursts,
   lost_right: Bursts,
@@ -49,7 +50,7 @@ type Listener {
 fn Listener.new(rate: Rate) -> Listener {
   pause = pause_seconds * rate
   Listener {
-    levels: levels.Levels(rate),
+    levels: Levels(rate),
     canceling: Bursts(pause, canceling_seconds * rate),
     lost_left: Bursts(pause, lost_channel_seconds * rate),
     lost_right: Bursts(pause, lost_channel_seconds * rate),
@@ -135,23 +136,18 @@ fn Listener.finish(take self, stray_bytes: Size) -> Findings {
 
   // The dead air and the quiet passages are passed on just as they were found.
   claim result.symptoms.filter(symptom => symptom.kind == :dead_air).map(symptom => symptom.span)
-    == (old @levels).stretches().dead_air
-  claim result.quiet_passages == (old @levels).stretches().quiet_passages
+    == stretches.find(old @levels).dead_air
+  claim result.quiet_passages == stretches.find(old @levels).quiet_passages
 
-  stretches = @levels.stretches()
+  Stretches { dead_air, quiet_passages } = stretches.find(@levels)
   stuck = @short_blocks.finish() + @medium_blocks.finish() + @long_blocks.finish()
   found = stuck.map(repeat => Symptom { kind: :stuck, span: repeat.span, period: repeat.period })
-    + symptoms.of_kind(:dead_air, stretches.dead_air)
+    + symptoms.of_kind(:dead_air, dead_air)
     + symptoms.of_kind(:lost_left, @lost_left.finish())
     + symptoms.of_kind(:lost_right, @lost_right.finish())
     + symptoms.of_kind(:canceling, @canceling.finish())
     + symptoms.of_kind(:clipping, @clips.finish())
-  Findings {
-    length: @position,
-    stray_bytes,
-    symptoms: found,
-    quiet_passages: stretches.quiet_passages,
-  }
+  Findings { length: @position, stray_bytes, symptoms: found, quiet_passages }
 }
 
 pub type Scanner {
