@@ -7,6 +7,7 @@ import ./changeovers
 import ./gaps { Gap }
 import ./grid { Grid }
 import ./incidents
+import ./one_offs
 import ./passages
 import ./pcm
 import ./report
@@ -111,13 +112,14 @@ fn plan_for(weekly: Grid?, dated: Schedule, length: Size, clock: Timeline) -> Sc
       window.start < -60 * clock.rate
         and window.end > length + 60 * clock.rate
         and any written: Schedule {
-          rows.is_written_in(written, window, clock) and schedule.is_changed(written, dated, result)
+          rows.is_written_in(written, window, clock)
+            and one_offs.are_laid_over(written, dated, result)
         }
     }
   }
 
   rows = weekly else return dated
-  rows.written_out(changeovers.surroundings(length, clock.rate), clock).with_changes(dated)
+  one_offs.lay_over(rows.written_out(changeovers.surroundings(length, clock.rate), clock), dated)
 }
 
 // This makes a plan of its own, so that `until` can't change the recording's.

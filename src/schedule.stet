@@ -1,6 +1,6 @@
 // The program schedule: which show is on when, and when silence or tone is intended.
 import csv
-import ./spans { Span, includes, is_clear_of, lies_within }
+import ./spans { Span }
 import ./timeline { Timeline }
 
 pub data Show { title: Text, span: Span }
@@ -68,13 +68,7 @@ pub spec fn is_schedule_in(text: Str, plan: Schedule, clock: Timeline) -> Bool {
 pub fn parse(text: Str, clock: Timeline) -> Schedule fails BadSchedule {
   // Splitting the text into rows, and the zone library's calendar, are only tested.
   claim if succeeds { is_schedule_in(text, result, clock) }
-
-  // The shows are in order of time, and never two at once.
-  claim if succeeds {
-    every at in 1..result.shows.size {
-      result.shows[at - 1].span.end <= result.shows[at].span.start
-    }
-  }
+  claim if succeeds { are_in_order(result.shows) }
 
   rows = rows_of(text, columns)
   var shows = List<(Int, Show)>(), silences = List<Span>(), tones = List<Span>()
@@ -182,9 +176,7 @@ fn Row.span(self, clock: Timeline) -> Span {
 // Sorts shows that come with their line numbers, and refuses any that overlap.
 pub fn in_order(take shows: List<(Int, Show)>) -> List<Show> {
   claim if succeeds { is_permutation(result, (old shows).map(((_, show)) => show)) }
-  claim if succeeds {
-    every at in 1..result.size { result[at - 1].span.end <= result[at].span.start }
-  }
+  claim if succeeds { are_in_order(result) }
 
   shows.sort_by(((_, show)) => show.span.start)
   for at in 1..shows.size {
@@ -205,80 +197,6 @@ pub spec fn are_in_order(shows: [Show]) -> Bool {
   every j in 0..shows.size {
     every i in 0..j { shows[i].span.end <= shows[j].span.start }
   }
-}
-
-spec fn is_on(at: Int, shows: [Show]) -> Bool {
-  any show in shows { includes(show.span, at) }
-}
-
-// Whether `part` is a whole stretch of `show` in which none of `changes` is on.
-spec fn is_left_of(part: Show, show: Show, changes: [Show]) -> Bool {
-  part.title == show.title
-    and lies_within(part.span, show.span)
-    and is_clear_of(part.span, changes.map(change => change.span))
-    and (part.span.start == show.span.start or is_on(part.span.start - 1, changes))
-    and (part.span.end == show.span.end or is_on(part.span.end, changes))
-}
-
-// Whether `plan` has just the one-off shows, what's left of the weekly ones, and all the rest.
-pub spec fn is_changed(weekly: Schedule, changes: Schedule, plan: Schedule) -> Bool {
-  (every part: Show {
-    plan.shows.has(part)
-      == (changes.shows.has(part)
-        or any show in weekly.shows { is_left_of(part, show, changes.shows) })
-  })
-    and plan.silences == weekly.silences + changes.silences
-    and plan.tones == weekly.tones + changes.tones
-}
-
-// Each show of `changes` replaces these shows for just the time that it covers. The silences and
-// tones of both apply.
-pub fn Schedule.with_changes(self, changes: Schedule) -> Schedule {
-  claim is_changed(self, changes, result)
-  claim if are_in_order(@shows) and are_in_order(changes.shows) { are_in_order(result.shows) }
-
-  kept = left_of(@shows, changes)
-  prove every part in kept {
-    every change in changes.shows { are_apart(part, change) }
-  }
-
-  shows = by_start(kept + changes.shows)
-  Schedule { shows, silences: @silences + changes.silences, tones: @tones + changes.tones }
-}
-
-spec fn are_apart(a: Show, b: Show) -> Bool {
-  a.span.end <= b.span.start or b.span.end <= a.span.start
-}
-
-fn by_start(shows: [Show]) -> List<Show> {
-  claim is_permutation(result, shows)
-  claim if every j in 0..shows.size {
-    every i in 0..j { are_apart(shows[i], shows[j]) }
-  } {
-    are_in_order(result)
-  }
-
-  shows.sorted_by(show => show.span.start)
-}
-
-fn left_of(shows: [Show], changes: Schedule) -> List<Show> {
-  claim every part: Show {
-    result.has(part) == any show in shows { is_left_of(part, show, changes.shows) }
-  }
-
-  claim if are_in_order(shows) { are_in_order(result) }
-
-  var kept = List<Show>()
-  for show in shows { kept.append(show.apart_from(changes)) }
-  kept
-}
-
-fn Show.apart_from(self, changes: Schedule) -> List<Show> {
-  claim every part: Show { result.has(part) == is_left_of(part, self, changes.shows) }
-  claim are_in_order(result)
-
-  taken = changes.shows_during(@span).map(show => show.span)
-  @span.without(taken).map(span => Show { title: @title, span })
 }
 
 pub fn Schedule.shows_during(self, span: Span) -> List<Show> {

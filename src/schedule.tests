@@ -203,35 +203,3 @@ test "every row is read at the right samples, however the file is laid out" (
   expect parse(text, Timeline(written(start, false), new_york, rate))
     == Schedule { shows: shows.sorted_by(show => show.span.start), silences }
 }
-
-fn of_shows(shows: [(Str, Int, Int)]) -> Schedule {
-  Schedule {
-    shows: shows.map(((title, start, end)) => Show { title, span: Span { start, end } }),
-    silences: [],
-  }
-}
-
-test "a one-off show replaces weekly shows for just the time that it covers" {
-  weekly = of_shows([("A", 0, 10), ("A", 10, 20), ("B", 20, 30), ("C", 30, 40)])
-  expect weekly.with_changes(of_shows([("X", 2, 4), ("Y", 4, 5), ("Z", 15, 31), ("W", 50, 60)]))
-    == of_shows([
-      ("A", 0, 2),
-      ("X", 2, 4),
-      ("Y", 4, 5),
-      ("A", 5, 10),
-      ("A", 10, 15),
-      ("Z", 15, 31),
-      ("C", 31, 40),
-      ("W", 50, 60),
-    ])
-  expect weekly.with_changes(of_shows([("X", 0, 40)])) == of_shows([("X", 0, 40)])
-  expect weekly.with_changes(of_shows([])) == weekly and of_shows([]).with_changes(weekly) == weekly
-}
-
-test "silences and tones from both apply, whichever show is on" {
-  (early, late) = (Span { start: 1, end: 5 }, Span { start: 3, end: 8 })
-  weekly = Schedule { ..of_shows([("A", 0, 10)]), silences: [early], tones: [late] }
-  changes = Schedule { ..of_shows([("X", 0, 10)]), silences: [late], tones: [early] }
-  expect weekly.with_changes(changes)
-    == Schedule { shows: changes.shows, silences: [early, late], tones: [late, early] }
-}

@@ -1,8 +1,8 @@
 import math { tau }
 import random
 import ../pcm { Frame, Rate }
-import ../spans { Span }
 import ../sounds { hiss, looped, music, sampled, shaped_noise, silence, sine }
+import ../spans { Span }
 import ../stretches {
   amid_music, nothing, only_dead_air, only_passage, real_rate, square_wave, stretches_in,
   stretches_of,
