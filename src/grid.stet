@@ -1,6 +1,7 @@
 // The weekly grid: the shows, silences and tones that come back each week.
 import time
-import ./schedule { BadSchedule, Row, Schedule, Show, are_in_order }
+import ./schedule { Schedule, Show, are_in_order }
+import ./sheet { BadLine, Row }
 import ./spans { Span }
 import ./timeline { Timeline, WallTime }
 
@@ -28,13 +29,20 @@ pub type Grid {
 
 spec fn fits_week(span: Span) -> Bool { 0 <= span.start < week and span.end - span.start < day }
 
-const columns: List<Text> = ["days", "start", "end", "kind", "title"]
+const columns: List<Text> = ["days"] + sheet.columns
+
+// A row of the grid, with the days on which it starts.
+data Entry { days: Text, row: Row }
+
+fn entries_in(text: Str) -> List<Entry> {
+  sheet.rows_of(text, columns, cells => Entry { days: cells.under("days"), row: cells.row() })
+}
 
 // Whether the slot starts at the row's start on one of its days, and ends when its end next comes.
-spec fn is_slot_of(row: Row, slot: Slot) -> Bool {
-  parse_days(row.days) is some(days)
-    and parse_time(row.start) is some(start)
-    and parse_time(row.end) is some(end)
+spec fn is_slot_of(entry: Entry, slot: Slot) -> Bool {
+  parse_days(entry.days) is some(days)
+    and parse_time(entry.row.start) is some(start)
+    and parse_time(entry.row.end) is some(end)
     and 0 <= slot.span.start < 7 * 86_400
     and days[slot.span.start / 86_400]
     and slot.is_hourly == start.is_hourly
@@ -49,18 +57,18 @@ spec fn is_slot_of(row: Row, slot: Slot) -> Bool {
     }
 }
 
-spec fn has_slots_of(rows: [Row], kind: Str, slots: [Slot]) -> Bool {
+spec fn has_slots_of(entries: [Entry], kind: Str, slots: [Slot]) -> Bool {
   every slot: Slot {
-    slots.has(slot) == any row in rows { row.kind == kind and is_slot_of(row, slot) }
+    slots.has(slot) == any entry in entries { entry.row.kind == kind and is_slot_of(entry, slot) }
   }
 }
 
-spec fn has_shows_of(rows: [Row], shows: [Show]) -> Bool {
+spec fn has_shows_of(entries: [Entry], shows: [Show]) -> Bool {
   every show: Show {
-    shows.has(show) == any row in rows {
-      row.kind == "show"
-        and row.title == show.title
-        and is_slot_of(row, Slot { span: show.span, is_hourly: false })
+    shows.has(show) == any entry in entries {
+      entry.row.kind == "show"
+        and entry.row.title == show.title
+        and is_slot_of(entry, Slot { span: show.span, is_hourly: false })
     }
   }
 }
@@ -68,30 +76,29 @@ spec fn has_shows_of(rows: [Row], shows: [Show]) -> Bool {
 // Whether the grid has each row on each of its days, and nothing else.
 pub spec fn is_grid_in(contents: [u8], grid: Grid) -> Bool {
   contents.utf8() is some(text)
-    and schedule.rows_of(text, columns) returns rows
-    and has_slots_of(rows, "silence", grid.silences)
-    and has_slots_of(rows, "tone", grid.tones)
-    and has_shows_of(rows, grid.shows)
+    and entries_in(text) returns entries
+    and has_slots_of(entries, "silence", grid.silences)
+    and has_slots_of(entries, "tone", grid.tones)
+    and has_shows_of(entries, grid.shows)
 }
 
-// Reads CSV, by the schedule's rules.
-pub fn parse(contents: [u8]) -> Grid fails BadSchedule {
+pub fn parse(contents: [u8]) -> Grid fails BadLine {
   // Splitting the text into rows, and reading a cell's days or time, are only tested.
   claim if succeeds { is_grid_in(contents, result) }
 
-  rows = schedule.rows_of(text_of(contents), columns)
+  entries = entries_in(text_of(contents))
   var shows = List<(Int, Show)>(), silences = List<Slot>(), tones = List<Slot>()
-  for at, row in rows {
-    invariant has_slots_of(rows[..at], "silence", silences)
-    invariant has_slots_of(rows[..at], "tone", tones)
-    invariant has_shows_of(rows[..at], shows.map(((_, show)) => show))
+  for at, entry in entries {
+    invariant has_slots_of(entries[..at], "silence", silences)
+    invariant has_slots_of(entries[..at], "tone", tones)
+    invariant has_shows_of(entries[..at], shows.map(((_, show)) => show))
 
-    slots = slots_of(row)
-    match row.purpose() {
+    slots = slots_of(entry)
+    match entry.row.purpose() {
       :silence => silences.append(slots)
       :tone => tones.append(slots)
       :show => {
-        added = shows_of(row, slots)
+        added = shows_of(entry.row, slots)
         proof map_join(shows, added, ((_, show)) => show)
         shows.append(added)
       }
@@ -107,7 +114,7 @@ fn text_of(contents: [u8]) -> Str {
 
   lines = contents.split('\n').list()
   at = lines.find_where(line => line.utf8() is none) else panic("no character has an LF in it")
-  fail BadSchedule { line: at + 1, problem: "it isn't UTF-8 text" }
+  fail BadLine { line: at + 1, problem: "it isn't UTF-8 text" }
 }
 
 // The row's shows, each with its line.
@@ -129,12 +136,13 @@ fn refuse_overlap_with_next_week(shows: [(Int, Show)]) {
   if first.span.start + week < last.span.end { fail schedule.overlap(first_line, last_line) }
 }
 
-fn slots_of(row: Row) -> List<Slot> {
+fn slots_of(entry: Entry) -> List<Slot> {
   claim if succeeds {
-    every slot: Slot { result.has(slot) == is_slot_of(row, slot) }
+    every slot: Slot { result.has(slot) == is_slot_of(entry, slot) }
   }
 
-  days = parse_days(row.days)
+  row = entry.row
+  days = parse_days(entry.days)
     else fail row.mistake("the days have to be daily, or names and ranges such as Mon-Fri Sun")
   start = parse_time(row.start) else fail row.mistake("the start {not_a_time}")
   end = parse_time(row.end) else fail row.mistake("the end {not_a_time}")
@@ -146,7 +154,7 @@ fn slots_of(row: Row) -> List<Slot> {
   var slots = List<Slot>()
   for turn in 0..week / cycle {
     invariant every slot: Slot {
-      slots.has(slot) == (is_slot_of(row, slot) and slot.span.start < turn * cycle)
+      slots.has(slot) == (is_slot_of(entry, slot) and slot.span.start < turn * cycle)
     }
 
     at = turn * cycle + start.second

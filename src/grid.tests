@@ -96,7 +96,7 @@ test "any other mistake is refused with its line" {
   expect complaint("Mon,04:00,05:00,talk,A") == "2: the kind has to be show, silence or tone"
   expect complaint("Mon,04:00,05:00,show,\"A\nB\"")
     == "2: a cell has a line break: look for a stray quote"
-  expect parse("start,end,kind,title") fails BadSchedule {
+  expect parse("start,end,kind,title") fails BadLine {
     line: 1,
     problem: "the header has to name the columns days,start,end,kind,title",
   }
@@ -104,7 +104,7 @@ test "any other mistake is refused with its line" {
   expect parse(concat([
     "days,start,end,kind,title\nMon,04:00,05:00,show,Caf",
     [0xe9],
-  ])) fails BadSchedule { line: 2, problem: "it isn't UTF-8 text" }
+  ])) fails BadLine { line: 2, problem: "it isn't UTF-8 text" }
 }
 
 test "shows that overlap anywhere in the week are refused, with both lines" {
@@ -190,7 +190,7 @@ data Drawn {
   days: [Bool; 7],
   start: Quarter,
   end: Quarter,
-  purpose: schedule.Purpose,
+  purpose: sheet.Purpose,
   is_hourly: Bool,
 }
 

@@ -2,7 +2,7 @@ import random
 import zone
 import ./pcm { Rate }
 
-fn read(text: Str) -> Schedule {
+pub fn read(text: Str) -> Schedule {
   parse(text, Timeline("2027-01-07 23:00", zone.Zone.new_utc(), 1000) catch _ {
     panic("that's a time")
   })
@@ -42,42 +42,6 @@ test "a schedule's days are ignored, like any other column" {
   expect read("days,start,end,kind,title\nweekends,{row}") == read_rows(row)
 }
 
-// Few enough that they often meet. A grid reads `days`, and a schedule doesn't.
-const spare_names: List<Text> = ["Host", " host", "HOST", "", " ", "days", "Days", "titles", "É"]
-type SpareName = Int where 0 <= it < 9
-
-test "what the ignored columns are called makes no difference, wherever they are" (
-  spare: List<(SpareName, u8)>,
-  is_grid: Bool,
-) {
-  needed: List<Text> = if is_grid { ["days"] + columns } else { columns }
-  var header = copy needed, cells = needed.map(name => "my {name}")
-  expected = rows_of("{header.join(",")}\n{cells.join(",")}", needed)
-  for (name, place) in spare {
-    if needed.has(spare_names[name].lower_ascii()) { continue }
-    at = Int(place) % (header.size + 1)
-    header.insert(at, spare_names[name])
-    cells.insert(at, "spare")
-  }
-
-  expect rows_of("{header.join(",")}\n{cells.join(",")}", needed) == expected
-  expect expected.map(row => row.title) == ["my title"]
-}
-
-test "a column that's read is refused if it comes twice, however it's written" {
-  name = columns[each(0..4)]
-  again = each("{name}", " {name.upper_ascii()} ", "\"{name}\"")
-  expect read("\nstart,end,kind,title,Host,{again}\n") fails BadSchedule {
-    line: 2,
-    problem: "two columns have the same name",
-  }
-}
-
-test "each row has as many cells as the header, even if it's blank" {
-  expect complaint("\n{each("a,b,c", "a,b,c,d,e", ",,", " ")}")
-    == "3: a row has a different number of cells than the header"
-}
-
 fn titles(start: Int, end: Int) -> List<Text> {
   read(sample).shows_during(Span { start, end }).map(show => show.title)
 }
@@ -89,7 +53,7 @@ test "a show owns its first sample, and not the one at its end" {
   expect titles(7_200_000, 7_200_001) == []
 }
 
-fn complaint(rows: Str) -> Text {
+pub fn complaint(rows: Str) -> Text {
   _ = read_rows(rows) catch e { return "{e.line}: {e.problem}" }
   "none"
 }
@@ -103,47 +67,13 @@ test "a mistake is refused with its line" {
     == "2: the end isn't after the start"
   expect complaint("2027-01-07 22:00,23:00,show,A")
     == "2: the end isn't a date and time such as 2027-01-07 22:00"
-  expect read_rows("{hour},show") fails BadSchedule { line: 2, .. }
-  expect read(each("", "start,end,title\n")) fails BadSchedule { line: 1, .. }
+  expect read_rows("{hour},show") fails BadLine { line: 2, .. }
+  expect read(each("", "start,end,title\n")) fails BadLine { line: 1, .. }
 }
 
 test "a quoted title can have commas and doubled quotes" {
   plan = read_rows(`2027-01-07 22:00,2027-01-07 23:00,show,"Twelve, or 12"" Singles"`)
   expect plan.shows.map(show => show.title) == [`Twelve, or 12" Singles`]
-}
-
-// A header, a blank row and three silences, after `gap` empty lines.
-fn with_cells(gap: Size, ending: Str, change: fn(edit List<List<Text>>)) -> Text {
-  var lines: List<List<Text>> = [["start", "end", "kind", "title", "notes"], ["", "", "", "", ""]]
-  for day in 1..=3 {
-    lines.push(["2027-01-0{day}", "2027-01-09", "silence", "A", ""])
-  }
-
-  change(edit lines)
-  ending.repeat(gap) + lines.map(cells => cells.join(",")).join(ending)
-}
-
-test "no pair of stray quotes loses a row" {
-  opens = (each(0..5), each(0..5))
-  closes = (each(0..5), each(0..5))
-  text = with_cells(0, each("\n", "\r\n"), (edit lines) => {
-    lines[opens.0][opens.1].insert(0, "\"")
-    lines[closes.0][closes.1].add("\"")
-  })
-
-  plan = read(text) catch _ { return }
-  expect plan.silences.size == 3
-}
-
-test "a line break in any cell is refused, with the line on which its row starts" {
-  (line, column, gap) = (each(0..5), each(0..5), each(0, 2))
-  (ending, before, after) = each(("\n", "", "\n"), ("\r\n", "\r\n", ""), ("\n", "", "\rx"))
-  text = with_cells(gap, ending, (edit lines) => {
-    lines[line][column] = "\"{before}{lines[line][column]}{after}\""
-  })
-
-  problem = "a cell has a line break: look for a stray quote"
-  expect read(text) fails BadSchedule { line: 1 + gap + line, problem }
 }
 
 test "the earliest and latest dates fit at the highest rate" {
