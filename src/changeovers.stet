@@ -201,47 +201,48 @@ fn group(kind: Kind, found: [Incident], changes: [Int], recording: Recording) ->
 
   placed = found.map(incident => places(incident.symptoms, kind, changes, recording))
   prove every change: Int {
-    comes_up_at(found, kind, change, changes, recording) == any one in placed { one.has(change) }
+    comes_up_at(found, kind, change, changes, recording)
+      == any one in placed { one.changes.has(change) }
   }
 
   occasions = changes
-    .filter(change => placed.any(one => one.has(change)))
+    .filter(change => placed.any(one => one.changes.has(change)))
     .map(change => Occasion { change, incidents: indexes_with(change, placed) })
-  elsewhere = found.sum(incident => times_elsewhere(incident.symptoms, kind, changes, recording))
-  Group { kind, occasions, elsewhere }
+  Group { kind, occasions, elsewhere: placed.sum(one => one.elsewhere) }
 }
 
-// The change that each symptom of this kind counts for, if any.
-fn places(faults: [Symptom], kind: Kind, changes: [Int], recording: Recording) -> List<Int?> {
+// Where an incident's symptoms of one kind came up: at which changes, and how often at none.
+data Places { changes: List<Int>, elsewhere: Size }
+
+fn places(faults: [Symptom], kind: Kind, changes: [Int], recording: Recording) -> Places {
   claim every change: Int {
-    result.has(change) == has_fault_at(faults, kind, change, changes, recording)
+    result.changes.has(change) == has_fault_at(faults, kind, change, changes, recording)
   }
 
-  faults
-    .filter(fault => fault.kind == kind)
-    .map(fault => change_at(fault.extent(), changes, recording))
+  claim result.elsewhere == count_elsewhere(faults, kind, changes, recording)
+
+  var placed = Places { changes: [], elsewhere: 0 }
+  for fault in faults {
+    if fault.kind != kind { continue }
+    if change_at(fault.extent(), changes, recording) is some(change) {
+      placed.changes.push(change)
+    } else if fault.is_first_part() {
+      placed.elsewhere += 1  // Dead air that's split is counted once.
+    }
+  }
+
+  placed
 }
 
-// Dead air that's split is counted at its first part alone.
-fn times_elsewhere(faults: [Symptom], kind: Kind, changes: [Int], recording: Recording) -> Size {
-  claim result == count_elsewhere(faults, kind, changes, recording)
-
-  faults.count(fault => {
-    fault.kind == kind
-      and fault.is_first_part()
-      and change_at(fault.extent(), changes, recording) is none
-  })
-}
-
-fn indexes_with(change: Int, placed: [List<Int?>]) -> List<Size> {
+fn indexes_with(change: Int, placed: [Places]) -> List<Size> {
   claim is_rising(result.map(index => Int(index)))
   claim every index: Size {
-    result.has(index) == (index < placed.size and placed[index].has(change))
+    result.has(index) == (index < placed.size and placed[index].changes.has(change))
   }
 
   var indexes = List<Size>()
   for index, one in placed {
-    if one.has(change) { indexes.push(index) }
+    if one.changes.has(change) { indexes.push(index) }
   }
 
   indexes
