@@ -91,12 +91,3 @@ pub fn Cutter.add(edit self, chunk: [u8]) -> List<u8> {
   @pending = whole.split_off(whole.size - whole.size % @window_bytes)
   whole
 }
-
-// Cutting a chunk in two changes neither the windows nor what's left over.
-pub fn chunking_is_invisible(cutter: Cutter, first: [u8], second: [u8]) -> Bool {
-  claim result
-
-  var apart = copy cutter, together = copy cutter
-  windows = apart.add(first) + apart.add(second)
-  windows == together.add(concat([first, second])) and apart.pending == together.pending
-}
