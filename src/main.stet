@@ -4,6 +4,7 @@ import io
 import system
 import zone
 import ./changeovers
+import ./formats
 import ./gaps { Gap }
 import ./grid { Grid }
 import ./incidents
@@ -155,15 +156,15 @@ fn scan(path: Path?, rate: pcm.Rate) -> Findings {
   claim every io.reader_or_stdin(_) returned opened {
     every contents: List<u8> {
       if io.holds(opened.name, contents) and not (fails io.Error) {
-        succeeds == (pcm.file_format(contents.first_items(pcm.signature_bytes)) is none)
+        succeeds == (formats.recognize(contents.first_items(formats.signature_bytes)) is none)
       }
     }
   }
 
   var input = io.reader_or_stdin(path), listener = Scanner(rate)
   spec name = input.name
-  _ = input.fill(pcm.signature_bytes)
-  if pcm.file_format(input.buffered().first_items(pcm.signature_bytes)) is some(format) {
+  _ = input.fill(formats.signature_bytes)
+  if formats.recognize(input.buffered().first_items(formats.signature_bytes)) is some(format) {
     fail refusal("the recording is in {format} format: decode it to raw samples first")
   }
 

@@ -1,5 +1,4 @@
 // Turns raw bytes, which arrive in chunks of any size, into stereo frames.
-import ./mp3
 
 // Frames in a second.
 pub type Rate = Int where 100 <= it <= 384_000, "must be from 100 to 384000"
@@ -44,34 +43,6 @@ pub fn decode(bytes: [u8]) -> List<Frame> {
     right: i16.wrap(bytes.load_le16(frame_bytes * i + 2)),
   })
 }
-
-// Returns the format's name if the input starts as a common kind of audio file does. Compressed
-// sound would be read as healthy noise, whatever was in it.
-pub fn file_format(start: [u8]) -> Str? {
-  // Each version of ID3v2 marks an MP3, whatever the tag's length and whatever follows it.
-  claim if start.size >= 4 and start.starts_with("ID3") and 2 <= start[3] <= 4 { result == "MP3" }
-
-  if signatures.first_where(((magic, _)) => start.starts_with(magic)) is some((_, format)) {
-    return format
-  }
-
-  if start.slice(4, 8) == "ftyp".bytes { return "M4A" }
-  if mp3.is_start_of_stream(start) { "MP3" } else { none }
-}
-
-// This many bytes are enough to tell any of the formats.
-pub const signature_bytes = mp3.signature_bytes
-
-const signatures: List<(Text, Text)> = [
-  ("RIFF", "WAV"),
-  ("RF64", "WAV"),
-  ("FORM", "AIFF"),
-  ("fLaC", "FLAC"),
-  ("OggS", "Ogg"),
-  ("ID3\u{2}", "MP3"),
-  ("ID3\u{3}", "MP3"),
-  ("ID3\u{4}", "MP3"),
-]
 
 // Cuts the input into windows at fixed positions, so that nothing after it sees the chunks.
 pub type Cutter { pub readonly window_bytes: Size, pub readonly pending: List<u8> }

@@ -1,12 +1,38 @@
-// Recognizes MP3 that has no tag, by its frames. Each one's header says where the next starts.
+// Recognizes the common kinds of audio file, so that they're refused. Compressed sound would be
+// read as healthy noise, whatever was in it.
 
-// A capture can begin in the middle of a frame, so the first may start anywhere in this many bytes.
+// Returns the format's name if the input starts as a common kind of audio file does.
+pub fn recognize(start: [u8]) -> Str? {
+  // Each version of ID3v2 marks an MP3, whatever the tag's length and whatever follows it.
+  claim if start.size >= 4 and start.starts_with("ID3") and 2 <= start[3] <= 4 { result == "MP3" }
+
+  if signatures.first_where(((magic, _)) => start.starts_with(magic)) is some((_, format)) {
+    return format
+  }
+
+  if start.slice(4, 8) == "ftyp".bytes { return "M4A" }
+  if has_mp3_frames(start) { "MP3" } else { none }
+}
+
+const signatures: List<(Text, Text)> = [
+  ("RIFF", "WAV"),
+  ("RF64", "WAV"),
+  ("FORM", "AIFF"),
+  ("fLaC", "FLAC"),
+  ("OggS", "Ogg"),
+  ("ID3\u{2}", "MP3"),
+  ("ID3\u{3}", "MP3"),
+  ("ID3\u{4}", "MP3"),
+]
+
+// MP3 that has no tag is known by its frames, since each one's header says where the next starts. A
+// capture can begin in the middle of a frame, so the first may start anywhere in this many bytes.
 const search_bytes = 4096
 
 const header_bytes = 4
 const max_frame_bytes = 1441
 
-// `is_start_of_stream` looks no further than this.
+// This many bytes are enough to tell any of the formats.
 pub const signature_bytes = search_bytes + 2 * max_frame_bytes + header_bytes
 
 // A header has indexes into `bitrates` and `rates`. Its bitrate 0 gives no length, and 15 is
@@ -30,7 +56,7 @@ const mpeg2 = Version {
 }
 
 // It takes three frames in a row, since raw samples often look like one header.
-pub fn is_start_of_stream(bytes: [u8]) -> Bool {
+fn has_mp3_frames(bytes: [u8]) -> Bool {
   for first in 0..search_bytes {
     second = frame_end(bytes, first) else continue
     third = frame_end(bytes, second) else continue
