@@ -88,7 +88,7 @@ test "silence that overruns its declaration counts for the change where it becam
     == [Group { kind: :dead_air, occasions: [at(100_000, [0]), at(200_000, [1, 2])], elsewhere: 0 }]
 }
 
-// The groups in a night that starts and stops at show changes, and has gaps at the two between.
+// The groups in a night that starts and stops at show changes, with dead air at the two between.
 fn groups_with(dead_air: Span, silences: [Span] = []) -> List<Group> {
   heard = symptoms.of_kind(:dead_air, [span(100_000, 101_000), span(200_000, 201_000), dead_air])
   changes = [0, 100_000, 200_000, night.length]
@@ -98,7 +98,7 @@ fn groups_with(dead_air: Span, silences: [Span] = []) -> List<Group> {
 fn Group.counts(self) -> (Size, Size) { (@occasions.size, @elsewhere) }
 
 test "a start or an end counts only if it's more than 2 s inside the recording" {
-  (margin, counts) = each((0, (2, 1)), (200, (2, 1)), (200 + 1, (3, 0)))
+  (margin, counts) = each((0, (2, 1)), (200, (2, 1)), (201, (3, 0)))
   early = Span { start: margin, end: 50_000 }
   late = Span { start: 300_000, end: night.length - margin }
   expect groups_with(each(early, late)).map(found => found.counts()) == [counts]
@@ -164,14 +164,14 @@ test "one incident isn't a pattern, though one show ends at :59 and the next sta
   expect recurring(found, positions(shows, night.length, rate), night) == []
 }
 
-type Gap = Int where 0 <= it <= 120
+type Handover = Int where 0 <= it <= 120
 type Offset = Int where -100 <= it <= 220
 
 test "nothing recurs in a night with one handover, if it takes up to two minutes" (
-  gap: Gap,
+  handover: Handover,
   faults: List<(Kind, Offset, Extra)>,
 ) {
-  shows = [span(-90_000, 100_000), span(100_000 + gap * rate, 900_000)].map(slot => Show {
+  shows = [span(-90_000, 100_000), span(100_000 + handover * rate, 900_000)].map(slot => Show {
     title: "A",
     span: slot,
   })

@@ -22,8 +22,8 @@ fn Streak.after(self, sample: i16) -> Streak {
 
 pub type Finder { left: Streak = Streak {}, right: Streak = Streak {}, bursts: Bursts }
 
-pub fn Finder.new(rate: Rate, max_gap: Int) -> Finder {
-  Finder { bursts: Bursts(max_gap, (burst_ms * rate).ceil_div(1000)) }
+pub fn Finder.new(rate: Rate, max_pause: Int) -> Finder {
+  Finder { bursts: Bursts(max_pause, (burst_ms * rate).ceil_div(1000)) }
 }
 
 // `position` is that of the window's first frame.

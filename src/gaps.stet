@@ -1,4 +1,4 @@
-// Finds the time that's missing from a recording which stops early.
+// Finds the gaps: the time that's missing from a recording which stops early.
 import ./pcm { Rate }
 import ./schedule { Schedule, Show }
 import ./spans { Span, is_clear_of, lies_within }

@@ -55,8 +55,8 @@ pub fn Incident.probable_kind(self) -> Kind {
 }
 
 // An incident that has dead air never grows into a declared silence, whatever else goes on there.
-fn Incident.can_take(self, symptom: Symptom, silences: [Span], max_gap: Int) -> Bool {
-  if symptom.span.start - @span.end > max_gap { return false }
+fn Incident.can_take(self, symptom: Symptom, silences: [Span], max_pause: Int) -> Bool {
+  if symptom.span.start - @span.end > max_pause { return false }
 
   joined = @span.hull(symptom.span)
   is_dead_air = symptom.kind == :dead_air or @has(:dead_air)
@@ -119,19 +119,19 @@ spec fn has_dead_air_over(found: [Symptom], stretch: Span) -> Bool {
   }
 }
 
-// Whether the incident never goes more than `max_gap` without a symptom.
-spec fn is_unbroken(incident: Incident, max_gap: Int) -> Bool {
+// Whether the incident never goes more than `max_pause` without a symptom.
+spec fn is_unbroken(incident: Incident, max_pause: Int) -> Bool {
   every at in incident.span.start..incident.span.end {
-    any symptom in incident.symptoms { symptom.span.start <= at < symptom.span.end + max_gap }
+    any symptom in incident.symptoms { symptom.span.start <= at < symptom.span.end + max_pause }
   }
 }
 
 // Whether the incidents are in order of their starts, and no two of them should have been one.
-spec fn are_apart(found: [Incident], silences: [Span], max_gap: Int) -> Bool {
+spec fn are_apart(found: [Incident], silences: [Span], max_pause: Int) -> Bool {
   every j in 0..found.size {
     every i in 0..j {
       found[i].span.start <= found[j].span.start
-        and (found[j].span.start - found[i].span.end > max_gap
+        and (found[j].span.start - found[i].span.end > max_pause
           or would_cover_silence(found[i], found[j], silences))
     }
   }
@@ -249,34 +249,34 @@ fn dead_air_left_of(dead_air: Span, silences: [Span], min_length: Int) -> List<S
   parts.map(span => Symptom { kind: :dead_air, span, whole })
 }
 
-fn join(faults: [Symptom], silences: [Span], max_gap: Int) -> List<Incident> {
+fn join(faults: [Symptom], silences: [Span], max_pause: Int) -> List<Incident> {
   proved require every symptom in faults {
     if symptom.kind == :dead_air { is_clear_of(symptom.span, silences) }
   }
 
-  proved require max_gap >= 0 and every j in 0..faults.size {
+  proved require max_pause >= 0 and every j in 0..faults.size {
     every i in 0..j { faults[i].span.start <= faults[j].span.start }
   }
 
   // Each symptom is in exactly one incident.
   claim is_permutation(all_symptoms(result), faults)
   claim every incident in result { respects(incident, silences) }
-  claim are_apart(result, silences, max_gap)
-  claim every incident in result { is_unbroken(incident, max_gap) }
+  claim are_apart(result, silences, max_pause)
+  claim every incident in result { is_unbroken(incident, max_pause) }
 
   var incidents = List<Incident>(), furthest = 0
   for at, symptom in faults {
     invariant is_permutation(all_symptoms(incidents), faults[..at])
     invariant every incident in incidents { incident.span.end <= furthest }
-    invariant every incident in incidents { is_unbroken(incident, max_gap) }
+    invariant every incident in incidents { is_unbroken(incident, max_pause) }
     invariant every incident in incidents {
       at > 0 and incident.span.start <= faults[at - 1].span.start
     }
 
     // The one that takes it needn't be the last, which may be dead air that was kept out of a
     // longer fault. Testing `furthest` saves a search of them all for each new incident.
-    if symptom.span.start - furthest <= max_gap
-        and incidents.find_last_where(one => one.can_take(symptom, silences, max_gap))
+    if symptom.span.start - furthest <= max_pause
+        and incidents.find_last_where(one => one.can_take(symptom, silences, max_pause))
           is some(index) {
       spec before = incidents
       incidents[index].add(symptom)

@@ -46,15 +46,15 @@ test "each row has as many cells as the header, even if it's blank" {
     == "3: a row has a different number of cells than the header"
 }
 
-// A header, a blank row and three silences, after `gap` empty lines.
-fn with_cells(gap: Size, ending: Str, change: fn(edit List<List<Text>>)) -> Text {
+// A header, a blank row and three silences, after some empty lines.
+fn with_cells(empty_lines: Size, ending: Str, change: fn(edit List<List<Text>>)) -> Text {
   var lines: List<List<Text>> = [["start", "end", "kind", "title", "notes"], ["", "", "", "", ""]]
   for day in 1..=3 {
     lines.push(["2027-01-0{day}", "2027-01-09", "silence", "A", ""])
   }
 
   change(edit lines)
-  ending.repeat(gap) + lines.map(cells => cells.join(",")).join(ending)
+  ending.repeat(empty_lines) + lines.map(cells => cells.join(",")).join(ending)
 }
 
 test "no pair of stray quotes loses a row" {
@@ -70,12 +70,12 @@ test "no pair of stray quotes loses a row" {
 }
 
 test "a line break in any cell is refused, with the line on which its row starts" {
-  (line, column, gap) = (each(0..5), each(0..5), each(0, 2))
+  (line, column, empty_lines) = (each(0..5), each(0..5), each(0, 2))
   (ending, before, after) = each(("\n", "", "\n"), ("\r\n", "\r\n", ""), ("\n", "", "\rx"))
-  text = with_cells(gap, ending, (edit lines) => {
+  text = with_cells(empty_lines, ending, (edit lines) => {
     lines[line][column] = "\"{before}{lines[line][column]}{after}\""
   })
 
   problem = "a cell has a line break: look for a stray quote"
-  expect read(text) fails BadLine { line: 1 + gap + line, problem }
+  expect read(text) fails BadLine { line: 1 + empty_lines + line, problem }
 }

@@ -66,15 +66,15 @@ pub fn Span.is_covered_by(self, covers: [Span]) -> Bool {
   claim result == every at in @start..@end { is_covered(at, covers) }
 
   near = covers.filter(cover => cover.overlaps(self))
-  gaps = @without(near)
+  uncovered = @without(near)
   prove every at in @start..@end {
     is_covered(at, covers)
       or lies_within(Span { start: at, end: at + 1 }, self)
         and is_clear_of(Span { start: at, end: at + 1 }, near)
   }
 
-  prove every gap in gaps { not is_covered(gap.start, covers) }
-  gaps.is_empty()
+  prove every piece in uncovered { not is_covered(piece.start, covers) }
+  uncovered.is_empty()
 }
 
 fn all_around(pieces: [Span], hole: Span) -> List<Span> {
@@ -115,32 +115,33 @@ pub fn runs(flags: [Bool]) -> List<Span> {
   found
 }
 
-// Also sets each stretch of up to `max_gap` flags that lies between two set ones.
-pub fn bridged(flags: [Bool], max_gap: Size) -> List<Bool> {
+// Also sets each stretch of up to `max_between` flags that lies between two set ones.
+pub fn bridged(flags: [Bool], max_between: Size) -> List<Bool> {
   claim result.size == flags.size
-  claim every at in 0..flags.size { result[at] == is_bridged(at, flags, flags.size, max_gap) }
+  claim every at in 0..flags.size { result[at] == is_bridged(at, flags, flags.size, max_between) }
 
   var filled = copy flags, previous: Int? = none
   for done, is_set in flags {
     invariant if previous is some(last) { 0 <= last < done and flags[last] }
     invariant every at in (previous else -1) + 1..done { not flags[at] }
     invariant every at in 0..flags.size {
-      filled[at] == (flags[at] or is_bridged(at, flags, done, max_gap))
+      filled[at] == (flags[at] or is_bridged(at, flags, done, max_between))
     }
 
     if not is_set { continue }
-    if previous is some(last) and done - last - 1 <= max_gap { filled[last..done].fill(true) }
+    if previous is some(last) and done - last - 1 <= max_between { filled[last..done].fill(true) }
     previous = done
   }
 
   filled
 }
 
-// Whether `at` is at or between two set flags before `end`, with at most `max_gap` between them.
-spec fn is_bridged(at: Int, flags: [Bool], end: Int, max_gap: Int) -> Bool {
+// Whether `at` is at or between two set flags before `end`, with at most `max_between` between
+// them.
+spec fn is_bridged(at: Int, flags: [Bool], end: Int, max_between: Int) -> Bool {
   any before in 0..at + 1 {
     any after in at..min(end, flags.size) {
-      flags[before] and flags[after] and after - before - 1 <= max_gap
+      flags[before] and flags[after] and after - before - 1 <= max_between
     }
   }
 }
@@ -164,18 +165,18 @@ pub spec fn are_separate(found: [Span]) -> Bool {
 
 // Gathers marks that come close together, and keeps the bursts in which they add up to enough.
 pub type Bursts {
-  max_gap: Int,
+  max_pause: Int,
   min_marked: Int,
   current: Span? = none,
   marked: Int = 0,  // the frames of `current` that were marked
   found: List<Span> = [],
 }
 
-pub fn Bursts.new(max_gap: Int, min_marked: Int) -> Bursts { Bursts { max_gap, min_marked } }
+pub fn Bursts.new(max_pause: Int, min_marked: Int) -> Bursts { Bursts { max_pause, min_marked } }
 
 // Marks have to come in the order of their ends. They may overlap.
 pub fn Bursts.mark(edit self, span: Span) {
-  if @current is some(burst) and span.start - burst.end <= @max_gap {
+  if @current is some(burst) and span.start - burst.end <= @max_pause {
     @marked += span.end - max(span.start, burst.end)
     @current = burst.hull(span)
   } else {

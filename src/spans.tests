@@ -1,17 +1,17 @@
 import ./shorthand { span }
 
 fn bursts_of(marks: [Span]) -> List<Span> {
-  var bursts = Bursts(max_gap: 10, min_marked: 4)
+  var bursts = Bursts(max_pause: 10, min_marked: 4)
   for mark in marks { bursts.mark(mark) }
   bursts.finish()
 }
 
-test "a burst goes on across a gap, up to the limit" {
+test "a burst goes on across a pause, up to the limit" {
   expect bursts_of([span(0, 2), span(12, 14)]) == [span(0, 14)]
   expect bursts_of([span(0, 4), span(15, 19)]) == [span(0, 4), span(15, 19)]
 }
 
-test "neither gaps nor overlaps count toward a burst" {
+test "neither pauses nor overlaps count toward a burst" {
   expect bursts_of([span(0, 2), span(12, 13)]) == []
   expect bursts_of([span(0, 3), span(0, 3), span(1, 3)]) == []
 }

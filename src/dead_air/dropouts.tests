@@ -13,17 +13,17 @@ fn talk(phrases: [Phrase], floor: i16) -> List<Frame> {
   phrases.flat_map(one => square_wave(100 * one.pause, floor) + music(100 * one.tenths))
 }
 
-// The length of the last phrases that are just gaps between holes, with their pauses. A pause
-// that's too short for a hole is part of a gap.
+// The length of the last phrases that are just sound between holes, with their pauses. A pause
+// that's too short for a hole is part of that sound.
 fn length_of_dropouts(phrases: [Phrase], floor: i16) -> Int {
   if floor > 0 { return 0 }
 
-  var tenths = 0, gap = 0
+  var tenths = 0, between = 0
   for one in reverse phrases {
-    gap += one.tenths
-    if gap > 20 { break }
-    gap += one.pause
-    if one.pause >= 20 { tenths += replace(edit gap, 0) }
+    between += one.tenths
+    if between > 20 { break }
+    between += one.pause
+    if one.pause >= 20 { tenths += replace(edit between, 0) }
   }
 
   100 * tenths
@@ -68,14 +68,14 @@ fn plain_dead_air(holes: [Span]) -> List<Span> {
   dead_air
 }
 
-// Most holes are long enough and most gaps short enough, so that runs of all lengths form.
+// Most holes are long enough and close enough, so that runs of all lengths form.
 test "any mix of dropouts is dead air just where a plain model says" (seed: u64) {
   var rng = random.new(seed), sound = List<Frame>(), holes = List<Span>()
   for _ in 0..20 {
     hole = [19, 20, 20, 21, 25, 30, 40, 49, 50, 70][rng.below(10)]
-    gap = [5, 5, 8, 10, 10, 15, 19, 20, 20, 21][rng.below(10)]
+    between = [5, 5, 8, 10, 10, 15, 19, 20, 20, 21][rng.below(10)]
     holes.push(Span { start: sound.size / 100, end: sound.size / 100 + hole })
-    sound += square_wave(100 * hole, i16(rng.below(11))) + music(100 * gap)
+    sound += square_wave(100 * hole, i16(rng.below(11))) + music(100 * between)
   }
 
   expect amid_music(sound).dead_air == plain_dead_air(holes)
