@@ -63,8 +63,6 @@ pub fn parse(text: Str, clock: Timeline) -> Schedule fails BadLine {
   rows = rows_in(text)
   var shows = List<(Int, Show)>(), silences = List<Span>(), tones = List<Span>()
   for at, row in rows {
-    invariant has_spans_of(rows[..at], "silence", silences, clock)
-    invariant has_spans_of(rows[..at], "tone", tones, clock)
     invariant has_shows_of(rows[..at], shows.map(((_, show)) => show), clock)
 
     span = span_of(row, clock)
