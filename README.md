@@ -223,9 +223,9 @@ stretch be other sound, such as ticks. Finding clipping, canceling and lost chan
 | `--until` plays no part in finding the incidents that were heard, the quiet passages or the groups. | They're printed the same with it, apart from the count of incidents and the columns' widths. |
 
 ### The tests
-Run them with `stet test --scripts`, and the proofs with `stet prove`. A module's tests are beside it
-in src/, those of the whole command are in src/command/, and the scripts in test/ try the built
-program.
+Run the proofs with `stet prove --thorough`, and the tests with `stet test --thorough --scripts`. A
+module's tests are beside it in src/, those of the whole command are in src/command/, and the
+scripts in test/ try the built program.
 
 All the tests use made-up sound. Stuck buffers are checked against a search of every start and block
 length. Dropouts, clipping, channel faults and up to 744 hours of missing time are checked against
